@@ -1,0 +1,13 @@
+test "CABBAGE comes through whole, and DRAGON leaks out as D A G" {
+  expect spell_out(sound_of("cabbage")) == "C A B B A G E"
+  expect spell_out(sound_of("dragon")) == "D A G"
+}
+
+test "only the first seven letters of the alphabet get upstairs" {
+  expect sound_of("abcdefghijklmnopqrstuvwxyz") == Note.all
+}
+
+test "a word that's all thumps can't be heard" {
+  expect Word.of("rhythm") is none
+  expect Word.of("") is none
+}
