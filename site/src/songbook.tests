@@ -1,0 +1,23 @@
+import ./helpers { word }
+import ./words { Note }
+
+test "the songbook has over 12,000 different words, all in plain lower case" {
+  spellings = all_words().map(it => it.spelling)
+  expect spellings.size > 12_000
+  expect Set.of(spellings).size == spellings.size
+  for spelling in spellings { expect spelling.bytes.all(letter => letter is 'a'..='z') }
+}
+
+test "it has words with their endings, and doesn't invent a past tense" {
+  listed = all_words()
+  for spelling in ["cabbage", "dragon", "dragons", "begged", "feeding", "fed", "bigger"] {
+    expect listed.has(word(spelling))
+  }
+
+  expect not listed.has(word("feeded"))
+}
+
+test "each note has a word to itself, so no gap is a dead end" {
+  listed = all_words()
+  for note in Note.all { expect listed.any(it => it.notes == [note]) }
+}
