@@ -11,13 +11,19 @@ const adjectives: Str = embed "vocabulary/adjectives.txt"
 const irregular_verbs: Str = embed "vocabulary/irregular_verbs.txt"
 const others: Str = embed "vocabulary/others.txt"
 
-// The silliest words, from which the band writes its tunes.
-pub fn favorites() -> List<Word> { favorite_spellings.words().list().filter_map(Word.of) }
-
 // Every word that counts. Hints and par lyrics prefer the earlier ones, so the favorites come
-// first, and plain forms come before those with endings. It isn't a constant, since the vocabulary
-// is much smaller to download than the list that it makes.
-pub fn all_words() -> List<Word> {
+// first, and plain forms come before those with endings.
+pub data Songbook { words: List<Word>, favorite_count: Size }
+
+// The silliest words, from which the band writes its tunes.
+pub fn Songbook.favorites(self) -> [Word] { @words[..@favorite_count] }
+
+// This isn't a constant, since the vocabulary is much smaller to download than the list it makes.
+pub fn Songbook.built_in() -> Songbook {
+  Songbook { words: all_words(), favorite_count: favorite_spellings.words().list().size }
+}
+
+fn all_words() -> List<Word> {
   var spellings = Set<Text>()
   for text in [favorite_spellings, nouns, verbs, irregular_verbs, adjectives, others] {
     for spelling in text.words() { spellings.add(spelling) }

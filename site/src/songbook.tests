@@ -21,3 +21,8 @@ test "each note has a word to itself, so no gap is a dead end" {
   listed = all_words()
   for note in Note.all { expect listed.any(it => it.notes == [note]) }
 }
+
+test "the favorites are just those that the vocabulary names" {
+  expect Songbook.built_in().favorites().map(it => it.spelling).join(" ")
+    == favorite_spellings.words().list().join(" ")
+}

@@ -1,0 +1,53 @@
+import ./helpers { words_in, written }
+import ./words { sound_of, spell_out }
+
+// A plain model of par, which tries every way to sing one word, then two, and so on.
+fn par_by_rounds(book: Songbook, notes: [Note]) -> Int {
+  sounds = Set.of(book.words.map(word => word.notes))
+  var reached: List<Int> = [0], rounds = 0
+  while not reached.has(notes.size) {
+    var next = List<Int>()
+    for end in 1..=notes.size {
+      if reached.any(start => start < end and sounds.has(notes[start..end])) { next.push(end) }
+    }
+
+    reached = next
+    rounds += 1
+  }
+
+  rounds
+}
+
+test "the built-in songbook writes tunes of each length, whose par matches a plain model" {
+  book = Songbook.built_in()
+  length = each(Length.all)
+  for seed in 0..12 {
+    puzzle = compose(book, TuneId { length, seed })
+    expect puzzle.notes.size == length.note_count
+    expect sound_of(written(puzzle.par_lyric)) == puzzle.notes
+    expect puzzle.par() == par_by_rounds(book, puzzle.notes)
+  }
+}
+
+test "some favorite suits any room that a draft can leave" {
+  book = Songbook.built_in()
+  for room in fewest_notes_in_word..=Length.epic.note_count {
+    expect book.favorites().any(word => suits(word, room))
+  }
+}
+
+test "par is below the band's own count if other words do better" {
+  book = Songbook { words: words_in("face facedface"), favorite_count: 1 }
+  expect compose(book, TuneId { length: :jingle, seed: 1 }).par() == 2
+  better = Songbook { words: words_in("face facetoface"), favorite_count: 1 }
+  expect compose(better, TuneId { length: :jingle, seed: 1 }).par() == 1
+}
+
+test "different seeds give different tunes" {
+  book = Songbook.built_in()
+  tunes = List.filled_by(
+    100,
+    seed => best_draft(book.favorites(), TuneId { length: :single, seed }).notes,
+  )
+  expect Set.of(tunes).size == 100
+}
