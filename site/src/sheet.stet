@@ -1,0 +1,165 @@
+// The player's lyric sheet, which is a tune with words under some of its notes.
+import ./covering { fits, heard }
+import ./words { Note, Word }
+
+// `starts` has an item for each note, which is the word that begins there. The cursor is the note
+// where the next word goes, if it fits there.
+pub type Sheet {
+  pub readonly tune: List<Note>,
+  pub readonly starts: List<Word?>,
+  pub readonly cursor: Int,
+}
+  claim @starts.size == @tune.size and 0 <= @cursor < @tune.size
+  // Each word sounds exactly the notes above it.
+  claim every start, slot in @starts {
+    if slot is some(word) { fits(word, @tune, start) }
+  }
+  // No word begins in the middle of another.
+  claim every start in 0..@starts.size {
+    every later in start + 1..end_of(@starts, start) { @starts[later] is none }
+  }
+
+// The position just past the word that begins at `start`, or `start` itself if none does.
+fn end_of(starts: [Word?], start: Int) -> Int {
+  if starts[start] is some(word) { start + word.notes.size } else { start }
+}
+
+pub fn Sheet.new(tune: [Note]) -> Sheet {
+  require not tune.is_empty()
+
+  Sheet { tune, starts: List.filled(tune.size, none), cursor: 0 }
+}
+
+// Where the word that covers this note begins.
+pub fn Sheet.start_of(self, note: Int) -> Int? {
+  claim if result is some(start) { 0 <= start <= note < end_of(@starts, start) }
+  claim if result is none {
+    every start in 0..@starts.size { not (start <= note < end_of(@starts, start)) }
+  }
+
+  for start in 0..@starts.size {
+    if start <= note < end_of(@starts, start) { return start }
+  }
+
+  none
+}
+
+pub fn Sheet.is_covered(self, note: Int) -> Bool { @start_of(note) is not none }
+
+pub fn Sheet.words(self) -> List<Word> { @starts.filter_map(slot => slot) }
+
+pub fn Sheet.open_count(self) -> Int { @tune.size - @words().sum(word => word.notes.size) }
+
+// The finished lyric, which is what opens the door. It's none while any note has no word.
+pub fn Sheet.lyric(self) -> List<Word>? {
+  claim if result is some(lyric) { heard(lyric) == @tune and lyric == @words() }
+  claim (result is not none) == every note in 0..@tune.size { @is_covered(note) }
+
+  var lyric = List<Word>(), at = 0
+  while at < @tune.size {
+    invariant 0 <= at <= @tune.size and heard(lyric) == @tune[..at]
+    invariant lyric == @starts[..at].filter_map(slot => slot)
+    invariant every note in 0..at { @is_covered(note) and end_of(@starts, note) <= at }
+
+    word = try @starts[at]
+    lyric.push(word)
+    at += word.notes.size
+  }
+
+  lyric
+}
+
+// The words that this one would push off the sheet.
+pub fn Sheet.bumped_by(self, word: Word, start: Int) -> List<Word> {
+  var bumped = List<Word>()
+  for other, slot in @starts {
+    if slot is some(found) and overlaps(@starts, other, word, start) { bumped.push(found) }
+  }
+
+  bumped
+}
+
+fn overlaps(starts: [Word?], other: Int, word: Word, start: Int) -> Bool {
+  other < start + word.notes.size and start < end_of(starts, other)
+}
+
+// A word goes at the cursor if it can. Failing that, it goes where it bumps the fewest others.
+pub fn Sheet.spot_for(self, word: Word) -> Int? {
+  claim if result is some(start) { fits(word, @tune, start) }
+  claim if result is none {
+    every start: Int { not fits(word, @tune, start) }
+  }
+
+  claim if fits(word, @tune, @cursor) { result == @cursor }
+
+  if fits(word, @tune, @cursor) { return @cursor }
+
+  var best: Int? = none
+  for start in 0..@tune.size {
+    invariant if best is none {
+      every earlier in 0..start { not fits(word, @tune, earlier) }
+    }
+
+    if not fits(word, @tune, start) { continue }
+    if best is some(found) and @bumped_by(word, found).size <= @bumped_by(word, start).size {
+      continue
+    }
+
+    best = start
+  }
+
+  best
+}
+
+// Writes a word under the notes from `start` on, in place of any that it overlaps, and moves the
+// cursor to the next open note. Returns false if those aren't the word's notes.
+pub fn Sheet.place(edit self, word: Word, start: Int) -> Bool {
+  claim result == fits(word, @tune, start) and @tune == old @tune
+  claim if not result { identical(self, old self) }
+  claim if result { @starts[start] == word }
+  claim every other in 0..@tune.size {
+    if result and other != start {
+      @starts[other]
+        == if overlaps(old @starts, other, word, start) { none } else { old @starts[other] }
+    }
+  }
+
+  spec end = start + word.notes.size
+  claim if result and end < @tune.size and not @is_covered(end) { @cursor == end }
+
+  if not fits(word, @tune, start) { return false }
+  before = @starts
+  @starts = List.filled_by(before.size, other => {
+    if other == start {
+      some(word)
+    } else if overlaps(before, other, word, start) {
+      none
+    } else {
+      before[other]
+    }
+  })
+
+  @cursor = @first_open(start + word.notes.size) else @first_open(0) else 0
+  true
+}
+
+fn Sheet.first_open(self, from: Int) -> Int? {
+  for note in from..@tune.size {
+    if not @is_covered(note) { return note }
+  }
+
+  none
+}
+
+// Takes away the word that covers this note, and leaves the cursor where it began.
+pub fn Sheet.remove(edit self, note: Int) {
+  start = @start_of(note) else return
+  @starts[start] = none
+  @cursor = start
+}
+
+pub fn Sheet.move_to(edit self, note: Int) {
+  require 0 <= note < @tune.size
+
+  @cursor = note
+}
