@@ -46,6 +46,20 @@ pub fn Sheet.start_of(self, note: Int) -> Int? {
 
 pub fn Sheet.is_covered(self, note: Int) -> Bool { @start_of(note) is not none }
 
+// The notes before `end` have words, the rest have none, and the cursor is ready for the next.
+pub spec fn Sheet.is_filled_to(self, end: Int) -> Bool {
+  (end >= @tune.size or @cursor == end) and reach_just(@starts, end)
+}
+
+spec fn reach_just(starts: [Word?], end: Int) -> Bool {
+  (every start, slot in starts { slot is none or end_of(starts, start) <= end })
+    and every note in 0..end { has_word(starts, note) }
+}
+
+spec fn has_word(starts: [Word?], note: Int) -> Bool {
+  any start in 0..starts.size { start <= note < end_of(starts, start) }
+}
+
 pub fn Sheet.words(self) -> List<Word> { @starts.filter_map(slot => slot) }
 
 pub fn Sheet.open_count(self) -> Int { @tune.size - @words().sum(word => word.notes.size) }
@@ -53,13 +67,13 @@ pub fn Sheet.open_count(self) -> Int { @tune.size - @words().sum(word => word.no
 // The finished lyric, which is what opens the door. It's none while any note has no word.
 pub fn Sheet.lyric(self) -> List<Word>? {
   claim if result is some(lyric) { heard(lyric) == @tune and lyric == @words() }
-  claim (result is not none) == every note in 0..@tune.size { @is_covered(note) }
+  claim (result is not none) == every note in 0..@tune.size { has_word(@starts, note) }
 
   var lyric = List<Word>(), at = 0
   while at < @tune.size {
     invariant 0 <= at <= @tune.size and heard(lyric) == @tune[..at]
     invariant lyric == @starts[..at].filter_map(slot => slot)
-    invariant every note in 0..at { @is_covered(note) and end_of(@starts, note) <= at }
+    invariant every note in 0..at { has_word(@starts, note) and end_of(@starts, note) <= at }
 
     word = try @starts[at]
     lyric.push(word)
@@ -124,8 +138,7 @@ pub fn Sheet.place(edit self, word: Word, start: Int) -> Bool {
     }
   }
 
-  spec end = start + word.notes.size
-  claim if result and end < @tune.size and not @is_covered(end) { @cursor == end }
+  claim if result and (old self).is_filled_to(start) { @is_filled_to(start + word.notes.size) }
 
   if not fits(word, @tune, start) { return false }
   before = @starts
@@ -144,6 +157,9 @@ pub fn Sheet.place(edit self, word: Word, start: Int) -> Bool {
 }
 
 fn Sheet.first_open(self, from: Int) -> Int? {
+  claim if result is some(note) { from <= note < @tune.size }
+  claim if from < @tune.size and not has_word(@starts, from) { result == from }
+
   for note in from..@tune.size {
     if not @is_covered(note) { return note }
   }

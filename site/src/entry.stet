@@ -1,0 +1,74 @@
+// Decides what becomes of a word that the player has typed.
+import ./covering { fits, heard, is_covering }
+import ./sheet { Sheet }
+import ./words { Note, Word, sound_of }
+
+pub type Refusal = not_letters | all_thumps | not_listed | not_in_tune
+
+pub type Verdict = fits(word: Word, start: Int) | refused(Refusal)
+
+pub fn look_up(listed: [Word], spelling: Str) -> Word? {
+  claim if result is some(word) { listed.has(word) and word.spelling == spelling }
+  claim every word in listed {
+    if word.spelling == spelling { result == word }
+  }
+
+  listed.first_where(word => word.spelling == spelling)
+}
+
+pub fn judge(listed: [Word], sheet: Sheet, spelling: Str) -> Verdict {
+  claim if result is :fits(word, start) {
+    listed.has(word) and word.spelling == spelling and fits(word, sheet.tune, start)
+  }
+
+  claim every word in listed {
+    every start: Int {
+      if word.spelling == spelling and fits(word, sheet.tune, start) { result is :fits(_, _) }
+    }
+  }
+
+  word = look_up(listed, spelling) else return :refused(why_unlisted(spelling))
+  start = sheet.spot_for(word) else return :refused(:not_in_tune)
+  :fits(word, start)
+}
+
+fn why_unlisted(spelling: Str) -> Refusal {
+  if not spelling.bytes.all(letter => letter is 'a'..='z') { return :not_letters }
+  if sound_of(spelling).is_empty() { :all_thumps } else { :not_listed }
+}
+
+// Puts the word on the sheet, if it's listed and fits anywhere.
+pub fn enter(listed: [Word], edit sheet: Sheet, spelling: Str) -> Verdict {
+  claim sheet.tune == old sheet.tune
+  claim if result is :refused(_) { identical(sheet, old sheet) }
+  spec cursor = old sheet.cursor
+  claim every word in listed {
+    if word.spelling == spelling
+        and fits(word, sheet.tune, cursor)
+        and (old sheet).is_filled_to(cursor) {
+      sheet.is_filled_to(cursor + word.notes.size)
+    }
+  }
+
+  verdict = judge(listed, sheet, spelling)
+  if verdict is :fits(word, start) { _ = sheet.place(word, start) }
+  verdict
+}
+
+// Nothing calls this. It's here to be proved: a player who types any correct covering, from its
+// first word to its last, finishes the lyric.
+pub fn accepts_any_covering(listed: [Word], tune: [Note], covering: [Word]) -> Bool {
+  proved require is_covering(covering, listed, tune) and tune.size > 0
+  claim result
+
+  var sheet = Sheet(tune)
+  for index, word in covering {
+    invariant sheet.tune == tune and sheet.is_filled_to(heard(covering[..index]).size)
+
+    prove tune == heard(covering[..index]) + word.notes + heard(covering[index + 1..])
+    prove fits(word, tune, sheet.cursor)
+    _ = enter(listed, edit sheet, word.spelling)
+  }
+
+  sheet.lyric() is not none
+}
