@@ -49,3 +49,23 @@ pub fn Word.of(spelling: Str) -> Word? {
 
 // Names some notes as the page shows them, such as "D A G".
 pub fn spell_out(notes: [Note]) -> Text { notes.map(note => note.label).join(" ") }
+
+// The part of a word that's written under one note, with the thumps on each side of its letter.
+pub data Piece { before: Text, note: Note, after: Text = "" }
+
+pub fn Word.pieces(self) -> List<Piece> {
+  var pieces = List<Piece>(), leading = ""
+  for letter in @spelling.chars {
+    if u8.of(letter) is some(byte) and note_of(byte) is some(note) {
+      pieces.push(Piece { before: replace(edit leading, ""), note })
+    } else if pieces.is_empty() {
+      leading.push_char(letter)
+    } else {
+      pieces[pieces.size - 1].after.push_char(letter)
+    }
+  }
+
+  pieces
+}
+
+pub fn Word.shouted(self) -> Text { @spelling.upper_ascii() }

@@ -11,3 +11,8 @@ test "a word that's all thumps can't be heard" {
   expect Word.of("rhythm") is none
   expect Word.of("") is none
 }
+
+test "a word is cut into a piece for each note" {
+  word = Word.of("spaghetti") else panic("it has notes")
+  expect word.pieces().map(it => "{it.before}{it.note.label}{it.after}") == ["spA", "Gh", "Etti"]
+}
