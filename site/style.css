@@ -45,9 +45,18 @@ html, body { background: var(--night) }
   color: var(--ink);
 }
 
+.sheet-head { display: flex; flex-wrap: wrap; align-items: center; gap: 0.5rem 0.9rem }
+.sheet-head h2 { margin: 0; font-size: 1.1rem }
+
+.tally { display: flex; gap: 1.2rem; margin: 0 0 0 auto }
+.tally div { display: flex; align-items: baseline; gap: 0.4rem }
+.tally dt { color: #6b5f4b }
+.tally dd { margin: 0; font: 700 1.4rem/1 var(--font-heading) }
+
 @media (max-width: 520px) {
   .page { padding-inline: 0.4rem }
-  .masthead { justify-content: center }
+  .tally { margin-inline: auto }
+  .sheet-head, .masthead { justify-content: center }
   .paper { padding-inline: 0.6rem }
 }
 

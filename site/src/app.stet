@@ -1,5 +1,6 @@
 import ./game
 import ./staff { Staff }
+import ./word_form { WordForm }
 
 view Page() {
   <div class="page dark">
@@ -8,8 +9,26 @@ view Page() {
     </header>
     <main>
       <section class="paper light" aria-label="Lyric sheet">
-        <Staff tones={game.tones} sheet={game.sheet} on.pick={game.move_to(value)}/>
+        <header class="sheet-head"><Tally/></header>
+        <Staff
+          tones={game.tones}
+          sheet={game.sheet}
+          draft={game.draft}
+          on.pick={
+            game.move_to(value)
+            word_form.focus()
+          }
+        />
+        <WordForm/>
       </section>
     </main>
   </div>
+}
+
+view Tally() {
+  <dl class="tally">
+    <div><dt>"Notes left"</dt><dd>{game.sheet.open_count()}</dd></div>
+    <div><dt>"Words"</dt><dd>{game.sheet.words().size}</dd></div>
+    <div><dt>"Par"</dt><dd>{game.puzzle.par()}</dd></div>
+  </dl>
 }

@@ -75,6 +75,9 @@ svg { display: block; height: var(--staff-height); fill: var(--ink) }
 }
 
 .lyric b { color: var(--note); font-size: 1.4em; font-weight: 800 }
+.lyric.penciled { background: var(--note); color: var(--ink) }
+.lyric.wrong { background: #b02a1e1f; color: #b02a1e; text-decoration: line-through }
+.lyric:not(.inked) b { color: inherit }
 .lyric.first { margin-left: 3px; border-start-start-radius: 10px; border-end-start-radius: 10px }
 .lyric.last { margin-right: 3px; border-start-end-radius: 10px; border-end-end-radius: 10px }
 

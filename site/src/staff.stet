@@ -1,5 +1,6 @@
 // The tune as sheet music, with the player's words under its notes.
 import ./melody { Tone, notes_in_bar }
+import ./preview { Preview }
 import ./sheet { Sheet }
 import ./words { Word }
 
@@ -11,7 +12,7 @@ const middle_line = 6
 
 fn height_of(step: Int) -> Int { 68 - 5 * step }
 
-pub view Staff(tones: [Tone], sheet: Sheet, on.pick: Int) {
+pub view Staff(tones: [Tone], sheet: Sheet, draft: Preview?, on.pick: Int) {
   <div class="staff" role="group" aria-label="The tune">
     for phrase in 0..tones.size / notes_in_phrase {
       <div class="phrase">
@@ -28,8 +29,15 @@ pub view Staff(tones: [Tone], sheet: Sheet, on.pick: Int) {
           >
             <Engraving tone={tone}/>
             <span class="letter">{tone.note.label}</span>
-            if sheet.start_of(index) is some(start) and sheet.starts[start] is some(word) {
-              <Lyric word={word} position={index - start}/>
+            if draft is some(typing) and typing.start <= index < typing.end() {
+              position = index - typing.start
+              <Lyric
+                word={typing.word}
+                position={position}
+                standing={if position < typing.right_count { :penciled } else { :wrong }}
+              />
+            } else if sheet.start_of(index) is some(start) and sheet.starts[start] is some(word) {
+              <Lyric word={word} position={index - start} standing={:inked}/>
             } else {
               <span class="blank"></span>
             }
@@ -47,10 +55,16 @@ fn describe(sheet: Sheet, index: Int) -> Text {
   "{name}, in {word.shouted()}"
 }
 
-view Lyric(word: Word, position: Int) {
+type Standing = inked | penciled | wrong
+
+view Lyric(word: Word, position: Int, standing: Standing) {
   piece = word.pieces().get(position) else return
 
-  <span class="lyric" class.first={position == 0} class.last={position == word.notes.size - 1}>
+  <span
+    class="lyric {standing.name}"
+    class.first={position == 0}
+    class.last={position == word.notes.size - 1}
+  >
     <span>{piece.before}<b>{piece.note.label}</b>{piece.after}</span>
   </span>
 }

@@ -1,0 +1,59 @@
+// What the page shows and says about a word while it's being typed.
+import ./entry { Refusal, look_up }
+import ./sheet { Sheet }
+import ./words { Word, spell_out }
+
+// Where a half-typed word would go, and how many of its first notes are right there.
+pub data Preview { word: Word, start: Int, right_count: Int }
+
+pub fn Preview.of(sheet: Sheet, spelling: Str) -> Preview? {
+  word = try Word.of(spelling)
+  start = sheet.spot_for(word) else sheet.cursor
+  var right_count = 0
+  while right_count < word.notes.size
+      and sheet.tune.get(start + right_count) == word.notes[right_count] {
+    right_count += 1
+  }
+
+  Preview { word, start, right_count }
+}
+
+pub fn Preview.end(self) -> Int { @start + @word.notes.size }
+
+pub fn Preview.is_in_tune(self) -> Bool { @right_count == @word.notes.size }
+
+// Says what Enter would do with these letters.
+pub fn forecast(listed: [Word], sheet: Sheet, spelling: Str) -> Text {
+  preview = Preview.of(sheet, spelling) else return "Only thumps so far."
+  if not preview.is_in_tune() { return clash(sheet, preview) }
+
+  word = preview.word
+  if look_up(listed, spelling) is none {
+    return "In tune so far, but not yet a word that the band knows."
+  }
+
+  first = preview.start + 1
+  notes = if word.notes.size == 1 { "note {first}" } else { "notes {first} to {preview.end()}" }
+  bumped = sheet.bumped_by(word, preview.start).map(it => it.shouted())
+  cost = if bumped.is_empty() { "" } else { ", in place of {bumped.join(" and ")}" }
+  "{word.shouted()} covers {notes}{cost}."
+}
+
+pub fn explain(refusal: Refusal, sheet: Sheet, spelling: Str) -> Text {
+  shouted = spelling.upper_ascii()
+  match refusal {
+    :not_letters => "The band can only sing the letters A to Z."
+    :all_thumps => "{shouted} is all thumps. A word needs a letter from A to G."
+    :not_listed => "{shouted} isn’t in the band’s songbook."
+    :not_in_tune => {
+      preview = Preview.of(sheet, spelling) else panic("a listed word has notes")
+      "That fits nowhere. {clash(sheet, preview)}"
+    }
+  }
+}
+
+fn clash(sheet: Sheet, preview: Preview) -> Text {
+  wanted = spell_out(sheet.tune[preview.start..min(preview.end(), sheet.tune.size)])
+  ending = if preview.end() > sheet.tune.size { " and then ends" } else { "" }
+  "{preview.word.shouted()} plays {spell_out(preview.word.notes)}, but here the tune goes {wanted}{ending}."
+}

@@ -1,0 +1,70 @@
+// Tune 1 is F E G A D D E F E D B A C B F G, from LIFEGUARD DEFROSTED BACON BULLFROG.
+import test_tabs { BrowserTab, css, open_tab }
+
+with test_tabs
+
+fn inked(tab: BrowserTab) -> Text { tab.texts(css(".inked")).join(" ") }
+
+test "a word is penciled in as it's typed, and inked by Enter" {
+  tab = open_tab("/?tune=1")
+  expect tab.texts(css(".tally dd")) == ["16", "0", "4"]
+  tab.type("Your word", "Fresh")
+  expect tab.texts(css(".penciled")) == ["Fr", "Esh"]
+  expect tab.texts(css(".remark")) == ["FRESH covers notes 1 to 2."]
+  tab.press("enter")
+  expect inked(tab) == "Fr Esh" and tab.value("Your word") == ""
+  expect tab.texts(css(".tally dd")) == ["14", "1", "4"]
+  expect tab.name_of(css(".cell[aria-current]")) == "Note 3, G"
+}
+
+test "a refused word stays in the field, with the reason" {
+  (typed, reason) = each(
+    ("feg", "FEG isn’t in the band’s songbook."),
+    ("rhythm", "RHYTHM is all thumps. A word needs a letter from A to G."),
+    ("fé!", "The band can only sing the letters A to Z."),
+    ("fan", "That fits nowhere. FAN plays F A, but here the tune goes F E."),
+  )
+  tab = open_tab("/?tune=1")
+  tab.type("Your word", typed)
+  tab.click("Sing it")
+  expect tab.texts(css(".remark")) == [reason]
+  expect inked(tab) == "" and tab.value("Your word") == typed
+}
+
+test "a wrong note is struck out" {
+  tab = open_tab("/?tune=1")
+  tab.type("Your word", "fear")
+  expect tab.texts(css(".penciled")) == ["F", "E"] and tab.texts(css(".wrong")) == ["Ar"]
+}
+
+test "a space ends a word, which finds its own place if it doesn't fit at the cursor" {
+  tab = open_tab("/?tune=1")
+  tab.type("Your word", "bacon few ")
+  expect inked(tab) == "F Ew B A Con"
+  expect tab.is_visible("Note 11, B, in BACON")
+}
+
+test "pasted words go in until one is refused" {
+  tab = open_tab("/?tune=1")
+  tab.paste("Your word", "few zzzb glad")
+  tab.press("enter")
+  expect inked(tab) == "F Ew" and tab.value("Your word") == "zzzb glad"
+}
+
+test "Backspace erases the last word, but only one while it's held" {
+  tab = open_tab("/?tune=1")
+  tab.type("Your word", "few glad ")
+  tab.key_down("backspace")
+  tab.key_repeat("backspace")
+  tab.key_up("backspace")
+  expect inked(tab) == "F Ew"
+}
+
+test "Erase takes the word at the cursor, which the arrows move" {
+  tab = open_tab("/?tune=1")
+  expect tab.is_disabled("Erase")
+  tab.type("Your word", "few glad ")
+  for _ in 0..9 { tab.press("left") }
+  tab.click("Erase")
+  expect inked(tab) == "Gl A D"
+}
