@@ -35,6 +35,12 @@ html, body { background: var(--night) }
 
 .masthead h1 { margin: 0; color: var(--paper); font-size: clamp(1.25rem, 3vw, 1.7rem); font-weight: 700 }
 
+.picker { display: flex; gap: 0.35rem }
+.picker button { border: 1px solid #4a3d61; background: none; color: var(--paper); white-space: nowrap }
+.picker button:hover { background: #ffffff14 }
+.picker button[aria-pressed="true"] { border-color: var(--lamp); color: var(--lamp) }
+.picker small { color: #b3a6c7 }
+
 .paper {
   display: grid;
   grid-template-columns: 100%;
@@ -57,6 +63,8 @@ html, body { background: var(--night) }
   .page { padding-inline: 0.4rem }
   .tally { margin-inline: auto }
   .sheet-head, .masthead { justify-content: center }
+  .picker button { padding-inline: 0.55rem; font-size: 0.85rem }
+  .picker small { display: none }
   .paper { padding-inline: 0.6rem }
 }
 

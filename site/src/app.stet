@@ -1,15 +1,17 @@
 import ./game
 import ./staff { Staff }
+import ./tunes { TunePicker }
 import ./word_form { WordForm }
 
 view Page() {
   <div class="page dark">
     <header class="masthead">
       <h1>"Seven Letters Get Upstairs"</h1>
+      <TunePicker/>
     </header>
     <main>
       <section class="paper light" aria-label="Lyric sheet">
-        <header class="sheet-head"><Tally/></header>
+        <header class="sheet-head"><h2>{tunes.title}</h2><Tally/></header>
         <Staff
           tones={game.tones}
           sheet={game.sheet}
@@ -19,7 +21,7 @@ view Page() {
             word_form.focus()
           }
         />
-        <WordForm/>
+        <WordForm key={game.id}/>
       </section>
     </main>
   </div>

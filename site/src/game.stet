@@ -1,16 +1,23 @@
 // The tune that's being played, and what the player has done with it.
+import storage
 import ./entry { enter }
 import ./melody { tones_for }
 import ./preview { Preview, explain, forecast }
-import ./puzzle { TuneId, compose }
-import ./sheet { Sheet }
+import ./progress { Progress, saved_words }
+import ./puzzle { compose }
 import ./songbook { Songbook }
+import ./tunes
 
 pub live book = Songbook.built_in()
-pub var id = TuneId { length: :single, seed: 1 }
+live saves = storage.slot("progress", Map<Text, Progress>(), on.outside_change: catch_up())
+
+// This follows `tunes.current`, and changes along with the sheet, so the two always agree.
+pub var id = tunes.current
+live save_key = "{@id.length.name}-{@id.seed}"
+live saved = @saves.value.get(@save_key) else Progress {}
 pub live puzzle = compose(@book, @id)
 pub live tones = tones_for(@puzzle.notes, @id.seed)
-pub var sheet = Sheet(@puzzle.notes)
+pub var sheet = @saved.sheet(@book.words, @puzzle.notes)
 
 // What's in the field, and why it was last refused.
 pub var typed = ""
@@ -20,6 +27,25 @@ pub var complaint: Text? = none
 live spellings = @typed.lower_ascii().words().list().map(spelling => "{spelling}")
 pub live draft = Preview.of(@sheet, @spellings.first() else "")
 pub live outlook = @spellings.first().map(spelling => forecast(@book.words, @sheet, spelling))
+
+task follow_tune {
+  restart on tunes.current
+
+  @id = tunes.current
+  @sheet = @saved.sheet(@book.words, @puzzle.notes)
+  @typed = ""
+  @complaint = none
+}
+
+// Takes in what another tab has done to the same tune.
+fn catch_up() {
+  if @saved.words != saved_words(@sheet) { @sheet = @saved.sheet(@book.words, @puzzle.notes) }
+}
+
+fn save_sheet() {
+  (key, words) = (@save_key, saved_words(@sheet))
+  @saves.change(all => all.get_or_insert(key, Progress {}).words = words)
+}
 
 pub fn set_typed(text: Str) {
   @typed = text
@@ -38,6 +64,8 @@ pub fn submit() {
       break
     }
   }
+
+  save_sheet()
 }
 
 pub fn move_to(note: Int) {
@@ -54,4 +82,5 @@ pub fn erase() {
   note = @erasable else return
   @sheet.remove(note)
   @complaint = none
+  save_sheet()
 }

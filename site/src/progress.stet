@@ -1,0 +1,30 @@
+// What's saved of the player's work on one tune.
+import json { Json }
+import ./entry { look_up }
+import ./sheet { Sheet }
+import ./words { Note, Word }
+
+pub data SavedWord { start: Int, spelling: Text }
+SavedWord is Json
+
+pub data Progress { words: List<SavedWord> = [] }
+Progress is Json
+
+pub fn saved_words(sheet: Sheet) -> List<SavedWord> {
+  var saved = List<SavedWord>()
+  for start, slot in sheet.starts {
+    if slot is some(word) { saved.push(SavedWord { start, spelling: word.spelling }) }
+  }
+
+  saved
+}
+
+// Anyone can edit what's saved, so each word is judged again, and left out if it breaks a rule.
+pub fn Progress.sheet(self, listed: [Word], tune: [Note]) -> Sheet {
+  var sheet = Sheet(tune)
+  for saved in @words {
+    if look_up(listed, saved.spelling) is some(word) { _ = sheet.place(word, saved.start) }
+  }
+
+  sheet
+}

@@ -1,0 +1,66 @@
+// A test's clock starts on 1 March 2027, at nine in the morning UTC.
+import test_tabs { BrowserTab, css, open_blank_tab, open_tab, wait }
+
+with test_tabs
+
+fn letters(tab: BrowserTab) -> Text { tab.texts(css(".letter")).join("") }
+
+test "an address that names no real tune opens today's" {
+  tab = open_tab(each("/", "/?tune=20270301", "/?tune=x", "/?tune=-1", "/?tune=1&length=opera"))
+  expect tab.texts(css("h2")) == ["Today’s tune"]
+  expect letters(tab) == "BEDBGBEADEDBABED"
+}
+
+test "today is the player's own day, and moves on overnight" {
+  tab = open_blank_tab()
+  tab.set_time_zone("Pacific/Honolulu")
+  tab.visit("/")
+  expect letters(tab) == letters(open_tab("/?tune=20270228"))
+  wait(2h)
+  tab.click("Today")
+  expect letters(tab) == "BEDBGBEADEDBABED"
+}
+
+test "a new tune starts clean, and its address gives a friend the same notes" {
+  (button, count) =
+    each(("New jingle, 8 notes", 8), ("New single, 16 notes", 16), ("New epic, 32 notes", 32))
+  tab = open_tab("/?tune=1")
+  tab.type("Your word", "few gl")
+  tab.click(button)
+  expect letters(tab).size == count
+  expect tab.count(css(".lyric")) == 0 and tab.value("Your word") == ""
+  expect letters(open_tab(tab.address(), browser: "friend")) == letters(tab)
+}
+
+test "words outlast a reload, and a visit to another tune" {
+  tab = open_tab("/?tune=1")
+  tab.type("Your word", "few glad ")
+  tab.click("Erase")
+  tab.reload()
+  expect tab.texts(css(".inked")) == ["F", "Ew"]
+  tab.click("New jingle, 8 notes")
+  tab.back()
+  expect tab.texts(css(".inked")) == ["F", "Ew"]
+}
+
+test "two tabs on one tune keep each other's words" {
+  first = open_tab("/?tune=1")
+  second = open_tab("/?tune=1")
+  second.type("Your word", "glad")
+  first.type("Your word", "few ")
+  second.press_in("Your word", "enter")
+  expect first.texts(css(".inked")) == ["F", "Ew", "Gl", "A", "D"]
+  expect second.texts(css(".inked")) == first.texts(css(".inked"))
+}
+
+test "a saved word that's unlisted or out of place is dropped" {
+  tab = open_blank_tab()
+  words = [
+    `{"start":0,"spelling":"fez"}`,
+    `{"start":2,"spelling":"gxad"}`,
+    `{"start":99,"spelling":"bacon"}`,
+  ]
+  tab.store(:local, "progress", `{"single-1":{"words":[` + words.join(",") + "]}}")
+  tab.visit("/?tune=1")
+  expect tab.texts(css(".inked")) == ["F", "Ez"]
+}
