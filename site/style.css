@@ -51,6 +51,10 @@ html, body { background: var(--night) }
   color: var(--ink);
 }
 
+.paper button:not(.primary, .plain, .link) { border: 1px solid #cdbf9f; background: #f3e7c9; color: var(--ink) }
+.paper button:not(.primary, .plain, .link, :disabled):hover { background: #ecdcb4 }
+.paper button.primary { background: var(--ink); color: var(--paper) }
+
 .sheet-head { display: flex; flex-wrap: wrap; align-items: center; gap: 0.5rem 0.9rem }
 .sheet-head h2 { margin: 0; font-size: 1.1rem }
 

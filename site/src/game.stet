@@ -1,12 +1,14 @@
 // The tune that's being played, and what the player has done with it.
 import storage
 import ./entry { enter }
+import ./hints { gaps_in, muffled }
 import ./melody { tones_for }
 import ./preview { Preview, explain, forecast }
 import ./progress { Progress, saved_words }
 import ./puzzle { compose }
 import ./songbook { Songbook }
 import ./tunes
+import ./words { Word }
 
 pub live book = Songbook.built_in()
 live saves = storage.slot("progress", Map<Text, Progress>(), on.outside_change: catch_up())
@@ -68,6 +70,11 @@ pub fn submit() {
   save_sheet()
 }
 
+pub fn choose(word: Word) {
+  set_typed(word.spelling)
+  submit()
+}
+
 pub fn move_to(note: Int) {
   @sheet.move_to(note.clamp(0, @sheet.tune.size - 1))
   @complaint = none
@@ -83,4 +90,35 @@ pub fn erase() {
   @sheet.remove(note)
   @complaint = none
   save_sheet()
+}
+
+live gaps = gaps_in(@book.words, @sheet)
+
+// The fewest words that the lyric can have, if those on the sheet stay.
+pub live best_finish = @sheet.words().size + @gaps.sum(gap => gap.best.size)
+pub live hint_count = @saved.hint_count()
+
+// A hint is about the first word of the gap at the cursor, or else of the next one.
+live hinted_gap = @gaps.first_where(gap => @sheet.cursor < gap.end) else @gaps.first()
+live hinted_word = @hinted_gap.map(gap => gap.best[0])
+pub live hint = overheard()
+pub live has_more_to_hear = @hint?.contains("·") else true
+
+// The first listen gives the word's shape, and each one after that gives a letter.
+fn overheard() -> Text? {
+  word = try @hinted_word
+  listens = try @saved.listens.get(word.spelling)
+  muffled(word, made_out: Int(listens) - 1)
+}
+
+pub fn listen_at_door() {
+  gap = @hinted_gap else return
+  move_to(gap.start)
+  (key, spelling) = (@save_key, gap.best[0].spelling)
+  @saves.change(all => all.get_or_insert(key, Progress {}).listens.get_or_insert(spelling, 0) += 1)
+}
+
+pub fn count_peek() {
+  key = @save_key
+  @saves.change(all => all.get_or_insert(key, Progress {}).peeks += 1)
 }

@@ -7,8 +7,12 @@ import ./words { Note, Word }
 pub data SavedWord { start: Int, spelling: Text }
 SavedWord is Json
 
-pub data Progress { words: List<SavedWord> = [] }
+// `listens` counts how often the player has listened at the door for each word, and `peeks` how
+// often they've opened the songbook.
+pub data Progress { words: List<SavedWord> = [], listens: Map<Text, u32> = Map(), peeks: u32 = 0 }
 Progress is Json
+
+pub fn Progress.hint_count(self) -> Int { @listens.values().sum(count => Int(count)) + @peeks }
 
 pub fn saved_words(sheet: Sheet) -> List<SavedWord> {
   var saved = List<SavedWord>()

@@ -1,6 +1,8 @@
 // The field where the player types, and the line that says how it's going.
 import icons { Icon }
 import ./game
+import ./songbook_dialog { SongbookDialog }
+import ./words { Note }
 
 // A phone's keyboard would cover the tune, so there the field waits to be tapped.
 pub fn focus() {
@@ -19,6 +21,18 @@ fn press(event: KeyEvent) {
 }
 
 pub view WordForm() {
+  var is_songbook_open = false
+
+  action close_songbook() {
+    skip if running
+
+    @is_songbook_open = false
+
+    // A dialog hands the focus back to its button as it goes.
+    await next_draw()
+    focus()
+  }
+
   <form on.submit={game.submit()} on.mount={focus()}>
     <input
       id="word"
@@ -36,6 +50,26 @@ pub view WordForm() {
     <div class="tools">
       <button
         type="button"
+        disabled={not game.has_more_to_hear}
+        on.click={
+          game.listen_at_door()
+          focus()
+        }
+      >
+        <Icon name={icons.ear}/>
+        if game.hint is none { "Hint" } else { "Hear more" }
+      </button>
+      <button
+        type="button"
+        on.click={
+          game.count_peek()
+          @is_songbook_open = true
+        }
+      >
+        <Icon name={icons.book_open}/>"Songbook"
+      </button>
+      <button
+        type="button"
         disabled={game.erasable is none}
         on.click={
           game.erase()
@@ -47,6 +81,33 @@ pub view WordForm() {
     </div>
   </form>
   <p class="remark" role="status" class.refused={game.complaint is not none}>
-    {game.complaint else game.outlook else "Cover the notes with words. DRAGON would play D A G."}
+    {game.complaint else game.outlook else advice()}
+  </p>
+  if game.hint is some(heard) { <Hint heard={heard}/> }
+  if @is_songbook_open { <SongbookDialog on.close={close_songbook()}/> }
+}
+
+fn advice() -> Text {
+  if game.sheet.words().is_empty() {
+    "Cover every note, in as few words as you can. Start anywhere."
+  } else if game.best_finish == game.puzzle.par() {
+    "You can still make par."
+  } else {
+    "If you keep these, the best you can do is {game.best_finish} words. That still opens the door."
+  }
+}
+
+view Hint(heard: Str) {
+  <p class="hint" role="status">
+    "With an ear to the door, you hear"
+    <span class="tiles">
+      for index, letter in heard.chars.list() key index {
+        if Note.all.first_where(it => it.label == "{letter}") is some(note) {
+          <span class="tile note-{note.name}">"{letter}"</span>
+        } else {
+          <span class="tile thump">"{letter}"</span>
+        }
+      }
+    </span>
   </p>
 }

@@ -68,3 +68,44 @@ test "Erase takes the word at the cursor, which the arrows move" {
   tab.click("Erase")
   expect inked(tab) == "Gl A D"
 }
+
+fn hint(tab: BrowserTab) -> Text { tab.texts(css(".tile")).join("") }
+
+test "a hint gives a word's shape and then its letters, until the word is sung" {
+  tab = open_tab("/?tune=1")
+  tab.click("Note 3, G")
+  tab.click("Hint")
+  expect hint(tab) == "··FEG·A·D"
+  expect tab.name_of(css(".cell[aria-current]")) == "Note 1, F"
+  tab.click("Hear more")
+  tab.reload()
+  expect hint(tab) == "L·FEG·A·D"
+  for _ in 0..3 { tab.click("Hear more") }
+  expect hint(tab) == "LIFEGUARD" and tab.is_disabled("Hear more")
+  tab.type("Your word", "lifeguard ")
+  expect hint(tab) == ""
+  tab.click("Hint")
+  expect hint(tab) == "DEF····ED"
+}
+
+test "the page says whether par is still in reach" {
+  tab = open_tab("/?tune=1")
+  tab.type("Your word", "lifeguard defrosted ")
+  expect tab.texts(css(".remark")) == ["You can still make par."]
+  tab.type("Your word", "bacon by if ")
+  expect tab.has_text(css(".remark"), "the best you can do is 6 words.")
+}
+
+test "the songbook offers the words that fit at the cursor" {
+  tab = open_tab("/?tune=1")
+  tab.type("Your word", "half")
+  tab.click("Note 14, B")
+  tab.click("Songbook")
+  expect tab.texts(css("dialog h3")) == ["B F G", "B F", "B"]
+  expect tab.count(css("dialog section:last-child .small")) == 30
+  tab.click(css("dialog section:last-child .link"))
+  expect tab.is_visible("thumb")
+  tab.click("bullfrog")
+  expect inked(tab) == "Bull Fro G" and tab.value("Your word") == ""
+  expect tab.count(css("dialog")) == 0 and tab.is_focused("Your word")
+}

@@ -17,10 +17,10 @@ bearable bearded beaten beautiful bebop became because bedding bedecked bedlam b
 bedrock bedside bedtime beef beefed been beeswax befell before beforehand began begone begun behalf
 beheld behind beige being belated believable beloved below beneath bent berserk beside besides best
 better between beware beyond biceps bifocals billion bingo biology bison bitten bitter bizarre blah
-bled blew bliss blood blown blubber blues bluish bogus boldly bonkers boogie born borne botany both
-bought bound boyfriend braille bran brass bravado bravely bravery bravo breaded breadth breakable
-bred brie briefly brightly brilliant brittle broccoli broke broken bronze brought brunch brutal
-built bungee burnt but by bye
+bled blew bliss blissful blood blown blubber blues bluish bogus boldly bonkers boogie born borne
+botany both bought bound boyfriend braille bran brass bravado bravely bravery bravo breaded breadth
+breakable bred brie briefly brightly brilliant brimful brittle broccoli broke broken bronze brought
+brunch brutal built bungee burnt but by bye
 cacao cacti cactus cad caffeine caged caked calcium calf calico calmly calves came camouflage candid
 candied canned cannot capable capacity cappuccino carbon cardboard cardiac carefree careful
 carefully careless cargo carnage carp casual catfish catnap catnip cattle caught caution cautious

@@ -1,0 +1,20 @@
+import ./helpers { word, words_in, written }
+import ./words { sound_of }
+
+test "each gap gets its own fewest words, which stop short of the player's" {
+  var sheet = Sheet(sound_of("dagegg"))
+  expect sheet.place(word("get"), 2)
+  gaps = gaps_in(words_in("dragon egg get do a day go"), sheet)
+  expect gaps.map(gap => "{gap.start}-{gap.end} {written(gap.best)}") == ["0-2 day", "4-6 go go"]
+}
+
+test "thumps are made out one at a time" {
+  expect List.filled_by(4, count => muffled(word("dragon"), made_out: count))
+    == ["D·AG··", "DRAG··", "DRAGO·", "DRAGON"]
+}
+
+test "the shelves hold just the words that fit" {
+  shelves = shelves_at(words_in("dragon do egg drag dug"), Sheet(sound_of("edag")), 1)
+  expect shelves.map(shelf => "{shelf.note_count} {written(shelf.words)}")
+    == ["3 drag dragon", "1 do"]
+}
