@@ -35,7 +35,7 @@ pub fn tones_for(notes: [Note], seed: Int) -> List<Tone> {
   tones
 }
 
-table lowest_step(note: Note) -> Int {
+pub table lowest_step(note: Note) -> Int {
   :c => 0
   :d => 1
   :e => 2
