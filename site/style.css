@@ -58,6 +58,9 @@ html, body { background: var(--night) }
 .sheet-head { display: flex; flex-wrap: wrap; align-items: center; gap: 0.5rem 0.9rem }
 .sheet-head h2 { margin: 0; font-size: 1.1rem }
 
+.transport { display: flex; gap: 0.35rem }
+.paper .transport button.play { min-width: 9.2rem; border: 2px solid var(--ink); background: var(--lamp); font-weight: 700 }
+
 .tally { display: flex; gap: 1.2rem; margin: 0 0 0 auto }
 .tally div { display: flex; align-items: baseline; gap: 0.4rem }
 .tally dt { color: #6b5f4b }

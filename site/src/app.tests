@@ -1,6 +1,7 @@
 import test_tabs { css, open_tab }
+import ./audio/quiet { QuietSpeaker }
 
-with test_tabs
+with test_tabs, Speaker = QuietSpeaker {}
 
 test "the staff shows the tune's letters, each at its own height" {
   tab = open_tab("/?tune=1")

@@ -1,8 +1,11 @@
 // The tune that's being played, and what the player has done with it.
+import router
 import storage
+import ./audio/door
 import ./entry { enter }
 import ./hints { gaps_in, muffled }
 import ./melody { tones_for }
+import ./player
 import ./preview { Preview, explain, forecast }
 import ./progress { Progress, saved_words }
 import ./puzzle { compose }
@@ -37,7 +40,12 @@ task follow_tune {
   @sheet = @saved.sheet(@book.words, @puzzle.notes)
   @typed = ""
   @complaint = none
+
+  // A browser lets a tune play by itself only if a click has asked for it.
+  if router.arrival == :pushed { play_tune() } else { player.stop() }
 }
+
+pub fn play_tune() { player.perform(:tune, door.whole_tune(@tones, @sheet, 0.25)) }
 
 // Takes in what another tab has done to the same tune.
 fn catch_up() {
@@ -50,8 +58,13 @@ fn save_sheet() {
 }
 
 pub fn set_typed(text: Str) {
+  has_grown = text.size > @typed.size and text.starts_with(@typed)
   @typed = text
   @complaint = none
+  if has_grown and text.lower_ascii().bytes.last() is some(letter) and letter is 'a'..='z' {
+    player.blip(door.one_letter(@tones, @draft, letter))
+  }
+
   if text.ends_with(" ") { submit() }
 }
 
@@ -60,10 +73,13 @@ pub fn submit() {
   waiting = @spellings
   @typed = ""
   for index, spelling in waiting {
-    if enter(@book.words, edit @sheet, spelling) is :refused(refusal) {
-      @typed = waiting[index..].join(" ")
-      @complaint = explain(refusal, @sheet, spelling)
-      break
+    match enter(@book.words, edit @sheet, spelling) {
+      :fits(word, start) => player.perform(:phrase, door.one_word(@tones, word, start))
+      :refused(refusal) => {
+        @typed = waiting[index..].join(" ")
+        @complaint = explain(refusal, @sheet, spelling)
+        break
+      }
     }
   }
 
@@ -71,8 +87,13 @@ pub fn submit() {
 }
 
 pub fn choose(word: Word) {
-  set_typed(word.spelling)
+  @typed = word.spelling
   submit()
+}
+
+pub fn pick_note(note: Int) {
+  move_to(note)
+  player.blip(door.one_note(@tones, note))
 }
 
 pub fn move_to(note: Int) {

@@ -57,6 +57,9 @@ svg { display: block; height: var(--staff-height); fill: var(--ink) }
   transition: transform 0.12s;
 }
 
+.sounding .letter { transform: translateY(-4px) scale(1.3); box-shadow: 0 0 14px 4px var(--note) }
+.sounding .head { stroke-width: 3 }
+
 .lyric, .blank { flex: 1; min-height: 2.1rem }
 .blank { width: 70%; border-bottom: 2px dotted #a2947a }
 [aria-current] .blank { border-bottom: 3px solid var(--ink) }

@@ -12,7 +12,7 @@ const middle_line = 6
 
 fn height_of(step: Int) -> Int { 68 - 5 * step }
 
-pub view Staff(tones: [Tone], sheet: Sheet, draft: Preview?, on.pick: Int) {
+pub view Staff(tones: [Tone], sheet: Sheet, draft: Preview?, sounding: Int?, on.pick: Int) {
   <div class="staff" role="group" aria-label="The tune">
     for phrase in 0..tones.size / notes_in_phrase {
       <div class="phrase">
@@ -23,6 +23,7 @@ pub view Staff(tones: [Tone], sheet: Sheet, draft: Preview?, on.pick: Int) {
             type="button"
             class="plain cell note-{tone.note.name}"
             class.ends-bar={(index + 1) % notes_in_bar == 0}
+            class.sounding={sounding == index}
             aria-label={describe(sheet, index)}
             aria-current={if sheet.cursor == index { "true" }}
             on.click={on.pick(index)}

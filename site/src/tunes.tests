@@ -1,7 +1,9 @@
 // A test's clock starts on 1 March 2027, at nine in the morning UTC.
 import test_tabs { BrowserTab, css, open_blank_tab, open_tab, wait }
+import ./audio/quiet { QuietSpeaker }
+import ./audio/speaker { Speaker }
 
-with test_tabs
+with test_tabs, Speaker = QuietSpeaker {}
 
 fn letters(tab: BrowserTab) -> Text { tab.texts(css(".letter")).join("") }
 

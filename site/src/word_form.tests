@@ -1,7 +1,9 @@
 // Tune 1 is F E G A D D E F E D B A C B F G, from LIFEGUARD DEFROSTED BACON BULLFROG.
 import test_tabs { BrowserTab, css, open_tab }
+import ./audio/quiet { QuietSpeaker }
+import ./audio/speaker { Speaker }
 
-with test_tabs
+with test_tabs, Speaker = QuietSpeaker {}
 
 fn inked(tab: BrowserTab) -> Text { tab.texts(css(".inked")).join(" ") }
 
