@@ -41,6 +41,10 @@ html, body { background: var(--night) }
 .picker button[aria-pressed="true"] { border-color: var(--lamp); color: var(--lamp) }
 .picker small { color: #b3a6c7 }
 
+.premise { margin: 0 0 0.8rem; color: #d9cfe8; font-size: 0.95rem }
+.example { color: #9184a8; letter-spacing: 0.04em; text-transform: uppercase }
+.example span { color: var(--note) }
+
 .paper {
   display: grid;
   grid-template-columns: 100%;
@@ -72,6 +76,7 @@ html, body { background: var(--night) }
   .sheet-head, .masthead { justify-content: center }
   .picker button { padding-inline: 0.55rem; font-size: 0.85rem }
   .picker small { display: none }
+  .premise { font-size: 0.85rem; text-align: center }
   .paper { padding-inline: 0.6rem }
 }
 

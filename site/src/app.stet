@@ -2,9 +2,11 @@ import icons { Icon }
 import ./audio/speaker { BrowserSpeaker, Speaker }
 import ./game
 import ./player
+import ./scene/house { House }
 import ./staff { Staff }
 import ./tunes { TunePicker }
 import ./word_form { WordForm }
+import ./words { note_of }
 
 with Speaker = BrowserSpeaker {}
 
@@ -15,6 +17,14 @@ view Page() {
       <TunePicker/>
     </header>
     <main>
+      <p class="premise">
+        "Only the letters A to G get through the basement door, as notes. "
+        <Example spelling="cabbage"/>" comes through whole, and "
+        <Example spelling="dragon"/>" leaks out as D, A, G. What is the band singing?"
+      </p>
+      <House is_open={game.lyric is not none} flights={player.flights}>
+        <rect width="440" height="250" fill="#ffc94a"/>
+      </House>
       <section class="paper light" aria-label="Lyric sheet">
         <header class="sheet-head">
           <Transport/>
@@ -35,6 +45,18 @@ view Page() {
       </section>
     </main>
   </div>
+}
+
+view Example(spelling: Str) {
+  <b class="example">
+    for index, letter in spelling.bytes key index {
+      if note_of(letter) is some(note) {
+        <span class="note-{note.name}">{note.label}</span>
+      } else {
+        "{Char(letter)}"
+      }
+    }
+  </b>
 }
 
 view Transport() {

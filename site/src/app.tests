@@ -1,4 +1,4 @@
-import test_tabs { css, open_tab }
+import test_tabs { css, open_tab, wait }
 import ./audio/quiet { QuietSpeaker }
 
 with test_tabs, Speaker = QuietSpeaker {}
@@ -17,4 +17,21 @@ test "clicking a note moves the cursor to it" {
   tab = open_tab("/?tune=1")
   tab.click("Note 4, A")
   expect tab.texts(css(".cell[aria-current] .letter")) == ["A"]
+}
+
+test "letters from A to G float upstairs, and the rest stick to the door" {
+  tab = open_tab("/?tune=1")
+  tab.type("Your word", "dragon")
+  expect tab.texts(css(".escaping")) == ["D", "A", "G"]
+  expect tab.texts(css(".stuck")).map(it => it.lower_ascii()).sorted() == ["n", "o", "r"]
+  wait(3s)
+  expect tab.count(css(".escaping, .stuck")) == 0
+}
+
+test "the door stays shut until the last note has a word" {
+  tab = open_tab("/?tune=1")
+  tab.type("Your word", "lifeguard defrosted bacon by if go")
+  expect tab.count(css(".house.open")) == 0
+  tab.press("enter")
+  expect tab.count(css(".house.open")) == 1
 }

@@ -23,6 +23,7 @@ live saved = @saves.value.get(@save_key) else Progress {}
 pub live puzzle = compose(@book, @id)
 pub live tones = tones_for(@puzzle.notes, @id.seed)
 pub var sheet = @saved.sheet(@book.words, @puzzle.notes)
+pub live lyric = @sheet.lyric()
 
 // What's in the field, and why it was last refused.
 pub var typed = ""
