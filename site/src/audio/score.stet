@@ -1,6 +1,8 @@
 // A score says what to play and when, in seconds. Rendering it gives the samples.
 import ../melody { frequency }
 import ./instruments { Instrument, overdrive, samples_in }
+import ./vocal { Vocal }
+import ./voice { sing }
 
 // The basement's echoes, each as a delay and a strength.
 const echoes = [(0.037, 0.16), (0.083, 0.12), (0.131, 0.08), (0.197, 0.05)]
@@ -11,7 +13,7 @@ pub data Hit { instrument: Instrument, at: F64, seconds: F64, step: Int = 0 }
 // What to show from a moment on. That's a note of the tune, a letter at the door, or both.
 pub data Cue { at: F64, note: Int? = none, letter: u8? = none }
 
-pub data Score { hits: List<Hit> = [], cues: List<Cue> = [] }
+pub data Score { hits: List<Hit> = [], vocals: List<Vocal> = [], cues: List<Cue> = [] }
 
 pub fn Score.seconds(self) -> F64 { @hits.map(hit => hit.at + hit.seconds).max() else 0.0 }
 
@@ -28,6 +30,8 @@ pub fn Score.render(self) -> List<F32> {
 
     add_to(edit mix, hit.at, struck.get(sound) else panic("it has just been struck"))
   }
+
+  for vocal in @vocals { add_to(edit mix, vocal.start(), sing(vocal)) }
 
   in_basement(mix).map(sample => F32(overdrive(sample)))
 }
