@@ -67,7 +67,7 @@ html, body { background: var(--night) }
 
 .tally { display: flex; gap: 1.2rem; margin: 0 0 0 auto }
 .tally div { display: flex; align-items: baseline; gap: 0.4rem }
-.tally dt { color: #6b5f4b }
+.tally dt, .style { color: #6b5f4b }
 .tally dd { margin: 0; font: 700 1.4rem/1 var(--font-heading) }
 
 @media (max-width: 520px) {

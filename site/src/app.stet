@@ -1,7 +1,9 @@
 import icons { Icon }
 import ./audio/speaker { BrowserSpeaker, Speaker }
+import ./finale { Finale }
 import ./game
 import ./player
+import ./scene/band { Band }
 import ./scene/house { House }
 import ./staff { Staff }
 import ./tunes { TunePicker }
@@ -23,12 +25,17 @@ view Page() {
         <Example spelling="dragon"/>" leaks out as D, A, G. What is the band singing?"
       </p>
       <House is_open={game.lyric is not none} flights={player.flights}>
-        <rect width="440" height="250" fill="#ffc94a"/>
+        <Band
+          is_playing={game.lyric is not none and player.playing == :tune}
+          beat_seconds={2.0 * game.style.eighth_seconds()}
+          sung={sung_word()}
+        />
       </House>
       <section class="paper light" aria-label="Lyric sheet">
         <header class="sheet-head">
           <Transport/>
           <h2>{tunes.title}</h2>
+          <i class="style">{game.style.label}</i>
           <Tally/>
         </header>
         <Staff
@@ -41,11 +48,17 @@ view Page() {
             word_form.focus()
           }
         />
-        <WordForm key={game.id}/>
+        if game.lyric is some(lyric) {
+          <Finale key={game.id} lyric={lyric}/>
+        } else {
+          <WordForm key={game.id}/>
+        }
       </section>
     </main>
   </div>
 }
+
+fn sung_word() -> Text? { game.sheet.word_at(try player.sung_note)?.shouted() }
 
 view Example(spelling: Str) {
   <b class="example">
@@ -72,7 +85,8 @@ view Transport() {
       if player.playing == :tune {
         <Icon name={icons.square}/>"Stop"
       } else {
-        <Icon name={icons.play}/>"Play the tune"
+        <Icon name={icons.play}/>
+        if game.lyric is none { "Play the tune" } else { "Play the song" }
       }
     </button>
     <button

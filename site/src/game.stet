@@ -1,6 +1,7 @@
 // The tune that's being played, and what the player has done with it.
 import router
 import storage
+import ./audio/arrangement { Style, arrange }
 import ./audio/door
 import ./entry { enter }
 import ./hints { gaps_in, muffled }
@@ -9,6 +10,7 @@ import ./player
 import ./preview { Preview, explain, forecast }
 import ./progress { Progress, saved_words }
 import ./puzzle { compose }
+import ./sheet { Sheet }
 import ./songbook { Songbook }
 import ./tunes
 import ./words { Word }
@@ -22,6 +24,7 @@ live save_key = "{@id.length.name}-{@id.seed}"
 live saved = @saves.value.get(@save_key) else Progress {}
 pub live puzzle = compose(@book, @id)
 pub live tones = tones_for(@puzzle.notes, @id.seed)
+pub live style = Style.for_seed(@id.seed)
 pub var sheet = @saved.sheet(@book.words, @puzzle.notes)
 pub live lyric = @sheet.lyric()
 
@@ -46,11 +49,21 @@ task follow_tune {
   if router.arrival == :pushed { play_tune() } else { player.stop() }
 }
 
-pub fn play_tune() { player.perform(:tune, door.whole_tune(@tones, @sheet, 0.25)) }
+pub fn play_tune() {
+  score = if @lyric is some(words) {
+    arrange(@style, @tones, words)
+  } else {
+    door.whole_tune(@tones, @sheet, @style.eighth_seconds())
+  }
+
+  player.perform(:tune, score)
+}
 
 // Takes in what another tab has done to the same tune.
 fn catch_up() {
-  if @saved.words != saved_words(@sheet) { @sheet = @saved.sheet(@book.words, @puzzle.notes) }
+  if @saved.words == saved_words(@sheet) { return }
+  @sheet = @saved.sheet(@book.words, @puzzle.notes)
+  player.stop()
 }
 
 fn save_sheet() {
@@ -85,6 +98,7 @@ pub fn submit() {
   }
 
   save_sheet()
+  if @lyric is not none { play_tune() }
 }
 
 pub fn choose(word: Word) {
@@ -112,6 +126,14 @@ pub fn erase() {
   @sheet.remove(note)
   @complaint = none
   save_sheet()
+  player.stop()
+}
+
+pub fn start_over() {
+  @sheet = Sheet(@puzzle.notes)
+  set_typed("")
+  save_sheet()
+  player.stop()
 }
 
 live gaps = gaps_in(@book.words, @sheet)

@@ -1,6 +1,6 @@
 // Plays scores, and follows their cues so that the page can show what's being heard.
 import storage
-import ./audio/score { Score }
+import ./audio/score { Cue, Score }
 import ./audio/speaker { Speaker }
 
 // This is how long a letter's animation takes.
@@ -15,7 +15,10 @@ live muting = storage.slot("muted", false, on.outside_change: stop())
 pub live is_muted = @muting.value
 
 pub var playing: Part? = none
-pub var sounding_note: Int? = none
+var last_cue: Cue? = none
+pub live sounding_note = @last_cue?.note
+pub live sung_note = if @last_cue?.is_sung == true { @sounding_note } else { none }
+
 pub var flights: List<Flight> = []
 var flight_count = 0
 
@@ -30,19 +33,19 @@ pub action perform(part: Part, score: Score) {
 
   Speaker.hush()
   @playing = part
-  @sounding_note = none
+  @last_cue = none
   if not @is_muted { _ = await Speaker.play(score) }
 
   began = Clock.monotonic()
   for cue in score.cues {
     await sleep(duration(cue.at) - (Clock.monotonic() - began))
-    @sounding_note = cue.note
+    @last_cue = cue
     if cue.letter is some(letter) { launch(letter) }
   }
 
   await sleep(duration(score.seconds()) - (Clock.monotonic() - began))
   @playing = none
-  @sounding_note = none
+  @last_cue = none
 }
 
 // Plays one short sound, such as a key's, over whatever is playing.
@@ -57,7 +60,7 @@ pub fn stop() {
   perform.stop()
   Speaker.hush()
   @playing = none
-  @sounding_note = none
+  @last_cue = none
 }
 
 action launch(letter: u8) {

@@ -46,6 +46,8 @@ pub fn Sheet.start_of(self, note: Int) -> Int? {
 
 pub fn Sheet.is_covered(self, note: Int) -> Bool { @start_of(note) is not none }
 
+pub fn Sheet.word_at(self, note: Int) -> Word? { @starts[try @start_of(note)] }
+
 // The notes before `end` have words, the rest have none, and the cursor is ready for the next.
 pub spec fn Sheet.is_filled_to(self, end: Int) -> Bool {
   (end >= @tune.size or @cursor == end) and reach_just(@starts, end)

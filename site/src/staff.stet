@@ -51,8 +51,7 @@ pub view Staff(tones: [Tone], sheet: Sheet, draft: Preview?, sounding: Int?, on.
 
 fn describe(sheet: Sheet, index: Int) -> Text {
   name = "Note {index + 1}, {sheet.tune[index].label}"
-  start = sheet.start_of(index) else return name
-  word = sheet.starts[start] else return name
+  word = sheet.word_at(index) else return name
   "{name}, in {word.shouted()}"
 }
 

@@ -32,7 +32,7 @@ fn open_today() {
   router.push("/")
 }
 
-fn open_new(length: Length) {
+pub fn open_new(length: Length) {
   router.push(tune_names.address(TuneId { length, seed: 1 + Random.below(random_seed_count) }))
 }
 

@@ -6,7 +6,7 @@ import ./words { Note }
 
 // A phone's keyboard would cover the tune, so there the field waits to be tapped.
 pub fn focus() {
-  if not Window.matches_media("(pointer: coarse)") { Window.focus("word") }
+  if game.lyric is none and not Window.matches_media("(pointer: coarse)") { Window.focus("word") }
 }
 
 // In an empty field, the editing keys work on the sheet.

@@ -33,7 +33,16 @@ pub fn arrange(style: Style, tones: [Tone], lyric: [Word]) -> Score {
   (solo, chorus) = (verse + length, verse + 2 * length)
 
   for beat in 0..eighths_in_bar by 2 { song.hit(:sticks, beat, 1) }
-  for start in [verse, solo, chorus] { song.add_backing(start, length) }
+  for start in [verse, solo, chorus] {
+    song.add_backing(start, length)
+    for note, tone in tones {
+      song.score.cues.push(Cue {
+        at: song.seconds(start + tone.start),
+        note,
+        is_sung: start != solo,
+      })
+    }
+  }
 
   song.add_vocal(verse, lyric, lead_loudness, tones.map(tone => tone.step))
 
@@ -69,10 +78,6 @@ fn Song.strum(edit self, chord: Chord, start: Int, length: Int) {
 }
 
 fn Song.add_backing(edit self, start: Int, length: Int) {
-  for index, tone in copy @tones {
-    @score.cues.push(Cue { at: @seconds(start + tone.start), note: index })
-  }
-
   @hit(:crash, start, eighths_in_bar)
   for eighth in 0..length {
     (now, place, chord) = (start + eighth, eighth % eighths_in_bar, @chord_at(eighth))

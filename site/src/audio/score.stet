@@ -10,8 +10,9 @@ const echo_seconds = 0.2
 
 pub data Hit { instrument: Instrument, at: F64, seconds: F64, step: Int = 0 }
 
-// What to show from a moment on. That's a note of the tune, a letter at the door, or both.
-pub data Cue { at: F64, note: Int? = none, letter: u8? = none }
+// What to show from a moment on. That may be a note of the tune, which may be sung, and a letter at
+// the door.
+pub data Cue { at: F64, note: Int? = none, is_sung: Bool = false, letter: u8? = none }
 
 pub data Score { hits: List<Hit> = [], vocals: List<Vocal> = [], cues: List<Cue> = [] }
 

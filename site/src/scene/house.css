@@ -14,6 +14,10 @@ text { font-family: var(--font-sans); font-weight: 800; text-anchor: middle; fil
 .open .leaf.left { transform: scaleX(-0.2) skewY(4deg) }
 .open .leaf.right { transform: scaleX(-0.2) skewY(-4deg) }
 
+/* The notice is on the outside, which faces the wall once the door has swung past halfway. */
+.notice { transition: opacity 0s 0.5s }
+.open .notice { opacity: 0 }
+
 .escaping { opacity: 0; animation: escape 2.2s linear }
 .escaping circle { fill: var(--note); stroke: var(--ink); stroke-width: 2.5 }
 .escaping path { fill: none; stroke: var(--note); stroke-width: 4; stroke-linejoin: round }

@@ -86,7 +86,7 @@ view Stairs() {
 
   // The letters that never made it are stored under the stairs.
   <text class="stored" x="176" y="250" rotate="-14 10 -6 18">"QZRW"</text>
-  <rect x="166" y="244" width="132" height="56" rx="3" fill="#80603f"/>
+  <rect x="166" y="244" width="132" height="56" rx="3" fill="#a07c52"/>
   <text class="label" x="232" y="279">"H to Z"</text>
   <path d="M84 300v-14a14 14 0 0 1 28 0v14z" fill="#120d1a"/>
   <path
@@ -130,7 +130,7 @@ view Door(flights: [Flight]) {
     <g class="leaf left">
       <Leaf flights={flights.filter(flight => flight.number % 2 == 0)}/>
       <circle cx="203" cy="140" r="7" fill="#ffc94a"/>
-      <g transform="rotate(-4 110 185)">
+      <g class="notice" transform="rotate(-4 110 185)">
         <rect x="42" y="157" width="136" height="56" fill="#fbf3df"/>
         <text class="label" x="110" y="181">"BAND"</text>
         <text class="label" x="110" y="203">"PRACTICE"</text>

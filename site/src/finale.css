@@ -1,0 +1,12 @@
+.finale { display: grid; justify-items: center; gap: 0.6rem; text-align: center; outline: none }
+p { margin: 0; font-size: 1rem }
+
+.karaoke { font: 700 clamp(1.15rem, 3vw, 1.8rem) / 1.35 var(--font-heading) }
+.karaoke span { display: inline-block; padding-inline: 0.18em; border-radius: 8px; transition: 0.12s }
+.karaoke .sung { background: var(--lamp); rotate: -2deg }
+
+.buttons { display: flex; flex-wrap: wrap; justify-content: center; gap: 0.5rem }
+button { height: 2.5rem }
+
+details { padding: 0; border: 0 }
+summary { justify-content: center; cursor: pointer }

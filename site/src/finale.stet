@@ -1,0 +1,64 @@
+// What takes the field's place once the door is open.
+import icons { Icon }
+import ./game
+import ./player
+import ./tunes
+import ./words { Word }
+
+pub view Finale(lyric: [Word]) {
+  over_par = lyric.size - game.puzzle.par()
+
+  <div class="finale" role="group" aria-label="Your song" tabindex="-1" autofocus>
+    <Karaoke/>
+    <p class="result" role="status">
+      <strong>{result(lyric.size)}</strong>
+      if over_par == 0 { " The songbook has no shorter way." } else { " The band loves it anyway." }
+    </p>
+    <div class="buttons">
+      <button type="button" class="primary" on.click={tunes.open_new(game.id.length)}>
+        "Next tune"<Icon name={icons.arrow_right}/>
+      </button>
+      if game.sheet.word_at(game.sheet.cursor) is some(word) {
+        <button type="button" on.click={game.erase()}>
+          <Icon name={icons.eraser}/>"Erase {word.shouted()}"
+        </button>
+      }
+      <button type="button" on.click={game.start_over()}>
+        <Icon name={icons.rotate_ccw}/>"Start over"
+      </button>
+    </div>
+    if over_par > 0 {
+      <details>
+        <summary>"Show a lyric that makes par"</summary>
+        <p>{game.puzzle.par_lyric.map(word => word.shouted()).join(" ")}</p>
+      </details>
+    }
+  </div>
+}
+
+fn result(word_count: Int) -> Text {
+  over_par = word_count - game.puzzle.par()
+  standing = if over_par == 0 { "right on par" } else { "{over_par} over par" }
+  help = if game.hint_count == 0 {
+    ""
+  } else {
+    ", with {game.hint_count.with_noun("hint", "hints")}"
+  }
+
+  "{word_count.with_noun("word", "words")}, {standing}{help}."
+}
+
+view Karaoke() {
+  live sung_start = if player.sounding_note is some(note) {
+    game.sheet.start_of(note)
+  } else {
+    none
+  }
+
+  <p class="karaoke">
+    for start, slot in game.sheet.starts key start {
+      word = slot else continue
+      <span class.sung={@sung_start == start}>{word.shouted()}</span>" "
+    }
+  </p>
+}

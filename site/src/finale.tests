@@ -1,0 +1,80 @@
+import test_tabs { BrowserTab, css, open_tab, wait }
+import ./audio/quiet { QuietSpeaker }
+import ./audio/speaker { Speaker }
+
+with test_tabs, Speaker = QuietSpeaker {}
+
+const on_par = "lifeguard defrosted bacon bullfrog "
+const two_over = "lifeguard defrosted back by if go "
+
+fn finish_with(words: Str) -> BrowserTab {
+  tab = open_tab("/?tune=1")
+  tab.type("Your word", words)
+  tab
+}
+
+test "other words than the band's can make par" {
+  tab = finish_with("lifeguard defied black bullfrog ")
+  expect tab.texts(css(".karaoke")) == ["LIFEGUARD DEFIED BLACK BULLFROG"]
+  expect tab.texts(css(".result")) == ["4 words, right on par. The songbook has no shorter way."]
+  expect tab.count(css("details")) == 0
+}
+
+test "a longer lyric is accepted, and a par one is there to see" {
+  tab = finish_with(two_over)
+  expect tab.texts(css(".result")) == ["6 words, 2 over par. The band loves it anyway."]
+  tab.click("Show a lyric that makes par")
+  expect tab.is_visible("LIFEGUARD DEFROSTED BACON BULLFROG")
+}
+
+test "each listen at the door, and each look in the songbook, counts as a hint" {
+  tab = open_tab("/?tune=1")
+  for button in ["Hint", "Hear more", "Songbook", "Close"] { tab.click(button) }
+  tab.type("Your word", on_par)
+  expect tab.texts(css(".result strong")) == ["4 words, right on par, with 3 hints."]
+}
+
+// This is disco, where a bar takes just over two seconds. The count is one, and each part is four.
+test "the band sings the player's own words, and the singer rests during the solo" {
+  tab = finish_with(two_over)
+  song = Speaker.play.calls[Speaker.play.calls.size - 1].args.score
+  expect song.vocals[0].sounds.map(it => it.phoneme.name).join(" ").ends_with("ih f g oh w")
+
+  wait(2200ms)
+  expect tab.texts(css(".bubble, .sung")) == ["LIFEGUARD", "LIFEGUARD"]
+  wait(7600ms)
+  expect tab.texts(css(".bubble, .sung")) == ["GO", "GO"]
+  wait(2s)
+  expect tab.count(css(".bubble")) == 0 and tab.count(css(".band.playing")) == 1
+  wait(18s)
+  expect tab.count(css(".band.playing")) == 0 and tab.is_visible("Play the song")
+}
+
+test "leaving the finale shuts the door and stops the band" {
+  (button, words_left) = each(("Erase BACON", "3"), ("Start over", "0"), ("Next tune", "0"))
+  tab = finish_with(on_par)
+  wait(3s)
+  tab.click("Note 12, A, in BACON")
+  tab.click(button)
+  wait(1s)
+  expect tab.count(css(".house.open, .band.playing, .bubble")) == 0
+  expect tab.is_focused("Your word")
+  tab.reload()
+  expect tab.texts(css(".tally dd"))[1] == words_left
+}
+
+test "the band stops if another tab starts over" {
+  tab = finish_with(on_par)
+  wait(3s)
+  open_tab("/?tune=1").click("Start over")
+  expect tab.count(css(".house.open, .bubble")) == 0 and tab.is_visible("Play the tune")
+}
+
+test "a finished song waits to be played again after a reload" {
+  tab = finish_with(on_par)
+  tab.reload()
+  expect tab.count(css(".house.open")) == 1 and tab.count(css(".band.playing")) == 0
+  tab.click("Play the song")
+  wait(2200ms)
+  expect tab.texts(css(".bubble")) == ["LIFEGUARD"]
+}
