@@ -1,4 +1,5 @@
 import icons { Icon }
+import widgets/toasts { ToastList }
 import ./audio/speaker { BrowserSpeaker, Speaker }
 import ./finale { Finale }
 import ./game
@@ -55,6 +56,7 @@ view Page() {
         }
       </section>
     </main>
+    <ToastList/>
   </div>
 }
 

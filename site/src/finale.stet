@@ -1,7 +1,14 @@
 // What takes the field's place once the door is open.
+import browser
 import icons { Icon }
+import widgets/toasts
+import ./audio/arrangement { arrange }
+import ./audio/speaker
+import ./audio/wav
 import ./game
+import ./hints { muffled }
 import ./player
+import ./tune_names
 import ./tunes
 import ./words { Word }
 
@@ -17,6 +24,12 @@ pub view Finale(lyric: [Word]) {
     <div class="buttons">
       <button type="button" class="primary" on.click={tunes.open_new(game.id.length)}>
         "Next tune"<Icon name={icons.arrow_right}/>
+      </button>
+      <button type="button" on.click={await copy_challenge(lyric)}>
+        <Icon name={icons.link}/>"Challenge a friend"
+      </button>
+      <button type="button" on.click={await save_song(lyric)}>
+        <Icon name={icons.download}/>"Save the song"
       </button>
       if game.sheet.word_at(game.sheet.cursor) is some(word) {
         <button type="button" on.click={game.erase()}>
@@ -46,6 +59,26 @@ fn result(word_count: Int) -> Text {
   }
 
   "{word_count.with_noun("word", "words")}, {standing}{help}."
+}
+
+// The friend gets the lyric only as it sounds through the door.
+fn copy_challenge(lyric: [Word]) {
+  lines: List<Text> = [
+    "Seven Letters Get Upstairs: {result(lyric.size)}",
+    lyric.map(word => muffled(word)).join(" "),
+    "{window.origin}{tune_names.address(game.id)}",
+  ]
+  if await Clipboard.write(lines.join("\n")) {
+    toasts.show("Copied your score, with a link to this tune.", kind: :success)
+  } else {
+    toasts.show("This browser wouldn’t copy it. The link is {lines[2]}", kind: :error, duration: 0s)
+  }
+}
+
+fn save_song(lyric: [Word]) {
+  name = lyric[..min(lyric.size, 4)].map(word => word.spelling).join("-")
+  samples = await speaker.render(arrange(game.style, game.tones, lyric))
+  Files.download(File([Uint8Array(wav.encode(samples))], "{name}.wav", type: "audio/wav"))
 }
 
 view Karaoke() {

@@ -78,3 +78,13 @@ test "a finished song waits to be played again after a reload" {
   wait(2200ms)
   expect tab.texts(css(".bubble")) == ["LIFEGUARD"]
 }
+
+test "a challenge has the score, the muffled lyric and a link to the same tune" {
+  tab = finish_with(two_over)
+  tab.click("Challenge a friend")
+  copied = tab.copied() else ""
+  lines = copied.lines()
+  expect lines[0] == "Seven Letters Get Upstairs: 6 words, 2 over par."
+  expect lines[1] == "··FEG·A·D DEF····ED BAC· B· ·F G·"
+  expect lines[2].starts_with("http") and lines[2].ends_with("/?tune=1&length=single")
+}

@@ -104,8 +104,8 @@ test "the songbook offers the words that fit at the cursor" {
   tab.click("Note 14, B")
   tab.click("Songbook")
   expect tab.texts(css("dialog h3")) == ["B F G", "B F", "B"]
-  expect tab.count(css("dialog section:last-child .small")) == 30
-  tab.click(css("dialog section:last-child .link"))
+  expect tab.count(css("dialog section:last-of-type .small")) == 30
+  tab.click(css("dialog section:last-of-type .link"))
   expect tab.is_visible("thumb")
   tab.click("bullfrog")
   expect inked(tab) == "Bull Fro G" and tab.value("Your word") == ""

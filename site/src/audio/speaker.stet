@@ -50,7 +50,7 @@ action wake(context: AudioContext) {
   await context.resume() catch _ {}
 }
 
-fn render(score: Score) -> List<F32> {
+pub fn render(score: Score) -> List<F32> {
   if score.seconds() <= longest_rendered_in_place { return score.render() }
   await worker.run(() => score.render()) else score.render()
 }
