@@ -24,6 +24,9 @@ html, body { background: var(--night) }
 
 .page { max-width: 72rem; margin-inline: auto; padding: 0 1rem 2rem; background: none }
 
+main { --room-for-sheet: 30rem }
+main:has(.phrase:nth-child(3)) { --room-for-sheet: 40rem }
+
 .masthead {
   display: flex;
   flex-wrap: wrap;

@@ -35,3 +35,27 @@ test "the door stays shut until the last note has a word" {
   tab.press("enter")
   expect tab.count(css(".house.open")) == 1
 }
+
+test "on a small laptop, the house and a hint are in sight together" {
+  tab = open_tab("/?tune=1")
+  tab.resize(1366, 680)
+  tab.click("Hint")
+  hint = tab.bounding_box(css(".hint"))
+  expect tab.bounding_box(css("h1")).y >= 0.0 and hint.y + hint.height <= 680.0
+}
+
+test "an epic fits a phone, and finishing it brings the door into sight" {
+  set_time_limit(120s)
+  tab = open_tab("/?tune=2&length=epic")
+  tab.resize(360, 640)
+  expect not tab.overflows_horizontally(css("html"))
+  tab.paste("Your word", "bacteria garbage hobgoblin embarrassed dawdled gladiator duckling")
+  tab.press("enter")
+  expect tab.bounding_box(css(".house.open")).y > -1.0
+  expect not tab.overflows_horizontally(css("html"))
+}
+
+test "clicking and typing at random breaks nothing" {
+  set_time_limit(120s)
+  open_tab("/?tune=1&length=jingle").run_random_steps(40)
+}

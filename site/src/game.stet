@@ -98,7 +98,16 @@ pub fn submit() {
   }
 
   save_sheet()
-  if @lyric is not none { play_tune() }
+  if @lyric is not none { open_door() }
+}
+
+// The finale takes the focus as it's drawn, which may scroll the door out of sight.
+action open_door() {
+  restart if running
+
+  play_tune()
+  await next_draw()
+  Window.scroll_into_view("house")
 }
 
 pub fn choose(word: Word) {

@@ -1,4 +1,11 @@
-.house { display: block; width: 100%; aspect-ratio: 1120 / 320; border-radius: 16px 16px 0 0 }
+/* In a short window the house shrinks, to leave room for the lyric sheet. */
+.house {
+  display: block;
+  width: 100%;
+  max-height: max(12rem, 100svh - var(--room-for-sheet));
+  aspect-ratio: 1120 / 320;
+  border-radius: 16px 16px 0 0;
+}
 
 text { font-family: var(--font-sans); font-weight: 800; text-anchor: middle; fill: var(--ink) }
 .label { font-size: 19px; letter-spacing: 1px }
@@ -6,6 +13,8 @@ text { font-family: var(--font-sans); font-weight: 800; text-anchor: middle; fil
 
 .spill { fill: var(--lamp); opacity: 0.18; transition: opacity 1s }
 .open .spill { opacity: 0.55 }
+.glare { fill: var(--lamp); transition: opacity 1s }
+.open .glare { opacity: 0 }
 
 .leaf { transition: transform 1.1s cubic-bezier(0.5, 0, 0.2, 1.15), filter 1.1s }
 .leaf.left { transform-origin: 0 125px }
@@ -58,7 +67,7 @@ text { font-family: var(--font-sans); font-weight: 800; text-anchor: middle; fil
 
 /* A phone loses the picture's edges, and moves in on the band when the door opens. */
 @media (max-width: 620px) {
-  .house { aspect-ratio: 880 / 320; transition: aspect-ratio 1.1s }
+  .house { max-height: none; aspect-ratio: 880 / 320; transition: aspect-ratio 1.1s }
   .house.open { aspect-ratio: 540 / 320 }
   .camera { transition: transform 1.1s }
   .open .camera { transform: translateX(-200px) }

@@ -1,4 +1,5 @@
-// The house in cross-section, from the cat upstairs to the basement door.
+// The house in cross-section, from the cat upstairs to the basement door. All that matters is
+// between 0 and 1120 across. The walls go on further, to fill a window that's wide and short.
 import ../player { Flight }
 import ../words { note_of }
 
@@ -6,10 +7,11 @@ const stair_count = 7
 
 pub view House(is_open: Bool, flights: [Flight], children: view()) {
   <svg
+    id="house"
     class="house"
     class.open={is_open}
     class.audible={is_open or flights.any(flight => note_of(flight.letter) is not none)}
-    viewBox="0 0 1120 320"
+    viewBox="-400 0 1920 320"
     preserveAspectRatio="xMidYMid slice"
     role="img"
     aria-label={
@@ -27,6 +29,7 @@ pub view House(is_open: Bool, flights: [Flight], children: view()) {
       <Cat/>
       <rect x="528" y="38" width="464" height="262" rx="6" fill="#1d1424"/>
       <svg x="540" y="50" width="440" height="250" viewBox="0 0 440 250">children()</svg>
+      <rect class="glare" x="540" y="50" width="440" height="250"/>
       <path class="spill" d="M540 300h440l50 20H490z"/>
       <Door flights={flights}/>
       for flight in flights {
@@ -48,8 +51,8 @@ view Cellar() {
     <rect width="56" height="44" fill="#3b2f52"/>
     <path d="M0 1h56M0 23h56M14 1v22M42 23v22" stroke="#2e2442" stroke-width="2.5"/>
   </pattern>
-  <rect width="1120" height="300" fill="url(#bricks)"/>
-  <rect y="300" width="1120" height="20" fill="#271e38"/>
+  <rect x="-400" width="1920" height="300" fill="url(#bricks)"/>
+  <rect x="-400" y="300" width="1920" height="20" fill="#271e38"/>
   <path d="M320 16h734q22 0 22 22v150" fill="none" stroke="#665a84" stroke-width="11"/>
   <path d="M480 8v16M900 8v16M1068 100h16" stroke="#8275a3" stroke-width="7"/>
   <rect x="1046" y="170" width="62" height="132" rx="16" fill="#665a84"/>
@@ -63,7 +66,7 @@ view Upstairs() {
     <rect width="30" height="10" fill="#f3d9a4"/>
     <rect width="11" height="10" fill="#ebc888"/>
   </pattern>
-  <rect width="320" height="132" fill="url(#wallpaper)"/>
+  <rect x="-400" width="720" height="132" fill="url(#wallpaper)"/>
   <rect x="314" width="12" height="156" fill="#7b4a31"/>
   <rect x="30" y="20" width="72" height="72" fill="#26305e"/>
   <path d="M86 29a11 11 0 1 0 9 17 10 10 0 0 1-9-17" fill="#fff3c4"/>
@@ -74,8 +77,8 @@ view Upstairs() {
 }
 
 view Stairs() {
-  <path d="M0 132h290v24h32v24h32v24h32v24h32v24h32v24h32v24H0z" fill="#2b2038"/>
-  <rect y="132" width="294" height="12" fill="#a86c43"/>
+  <path d="M-400 132h690v24h32v24h32v24h32v24h32v24h32v24h32v24H-400z" fill="#2b2038"/>
+  <rect x="-400" y="132" width="694" height="12" fill="#a86c43"/>
   for stair in 1..stair_count {
     <g transform="translate({258 + 32 * stair} {132 + 24 * stair})">
       <rect x="16" y="-54" width="4" height="54" fill="#7b4a31"/>
