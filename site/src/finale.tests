@@ -88,3 +88,11 @@ test "a challenge has the score, the muffled lyric and a link to the same tune" 
   expect lines[1] == "··FEG·A·D DEF····ED BAC· B· ·F G·"
   expect lines[2].starts_with("http") and lines[2].ends_with("/?tune=1&length=single")
 }
+
+test "a half-typed word doesn't hide a lyric that another tab has finished" {
+  waiting = open_tab("/?tune=1")
+  waiting.type("Your word", "fear")
+  expect waiting.count(css(".penciled, .wrong")) == 3
+  _ = finish_with(on_par)
+  expect waiting.count(css(".inked")) == 16
+}

@@ -34,7 +34,7 @@ pub var complaint: Text? = none
 
 // A paste can put several words in the field, and they're taken one at a time.
 live spellings = @typed.lower_ascii().words().list().map(spelling => "{spelling}")
-pub live draft = Preview.of(@sheet, @spellings.first() else "")
+pub live draft = if @lyric is none { Preview.of(@sheet, @spellings.first() else "") } else { none }
 pub live outlook = @spellings.first().map(spelling => forecast(@book.words, @sheet, spelling))
 
 task follow_tune {
