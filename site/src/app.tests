@@ -59,3 +59,10 @@ test "clicking and typing at random breaks nothing" {
   set_time_limit(120s)
   open_tab("/?tune=1&length=jingle").run_random_steps(40)
 }
+
+test "the staff draws the tune's rhythm" {
+  tab = open_tab("/?tune=1")
+  expect tab.texts(css(".cell:has(.flag) .letter")) == ["F", "D", "E", "E", "B", "F"]
+  expect tab.texts(css(".cell:has(circle) .letter")) == ["G", "B"]
+  expect tab.texts(css(".cell:has(.hollow) .letter")) == ["F", "G"]
+}

@@ -62,3 +62,8 @@ test "a muted page stays silent after a reload, but still shows the notes" {
   wait(400ms)
   expect played().is_empty() and tab.count(css(".sounding")) == 1
 }
+
+test "a note sounds when it's clicked" {
+  open_tab("/?tune=1").click("Note 13, C")
+  expect played() == ["C"]
+}

@@ -99,10 +99,10 @@ view Engraving(tone: Tone) {
     if tone.step == 0 { <path class="line" d="M-12 {y}h24"/> }
     if tone.step < middle_line {
       <path class="ink" d="M6 {y - 2}v-30"/>
-      if tone.length == 1 { <path class="ink" d="M6 {y - 32}c1 8 11 9 7 20"/> }
+      if tone.length == 1 { <path class="ink flag" d="M6 {y - 32}c1 8 11 9 7 20"/> }
     } else {
       <path class="ink" d="M-6 {y + 2}v30"/>
-      if tone.length == 1 { <path class="ink" d="M-6 {y + 32}c1-8 11-9 7-20"/> }
+      if tone.length == 1 { <path class="ink flag" d="M-6 {y + 32}c1-8 11-9 7-20"/> }
     }
     <ellipse
       class="head"

@@ -66,3 +66,12 @@ test "a saved word that's unlisted or out of place is dropped" {
   tab.visit("/?tune=1")
   expect tab.texts(css(".inked")) == ["F", "Ez"]
 }
+
+test "a jingle and a single with the same number are saved apart" {
+  tab = open_tab("/?tune=1")
+  tab.type("Your word", "few ")
+  tab.visit("/?tune=1&length=jingle")
+  tab.type("Your word", "go ")
+  tab.visit("/?tune=1")
+  expect tab.texts(css(".inked")) == ["F", "Ew"]
+}

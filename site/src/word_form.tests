@@ -111,3 +111,18 @@ test "the songbook offers the words that fit at the cursor" {
   expect inked(tab) == "Bull Fro G" and tab.value("Your word") == ""
   expect tab.count(css("dialog")) == 0 and tab.is_focused("Your word")
 }
+
+test "a hint is about the gap at the cursor" {
+  tab = open_tab("/?tune=1")
+  tab.type("Your word", "bacon ")
+  tab.click("Hint")
+  expect hint(tab) == "B···F··G"
+}
+
+test "words and hints still work when nothing can be saved" {
+  tab = open_tab("/?tune=1")
+  tab.set_storage_full(true)
+  tab.type("Your word", "lifeguard ")
+  for button in ["Hint", "Hear more"] { tab.click(button) }
+  expect hint(tab) == "DEFR···ED"
+}
