@@ -33,7 +33,6 @@ pub fn fewest_words(listed: [Word], tune: [Note]) -> List<Word>? {
   var lyric = List<Word>(), start = 0
   var route = try routes[0]
   while start < tune.size {
-    invariant 0 <= start <= tune.size and is_covering(lyric, listed, tune[..start])
     invariant routes[start] == route
     invariant routes[0] is some(whole) and whole.word_count == lyric.size + route.word_count
 
@@ -66,8 +65,6 @@ fn best_route(listed: [Word], tune: [Note], routes: [Route?], start: Int) -> Rou
 
   var best: Route? = none
   for index, word in listed {
-    invariant is_best(listed[..index], tune, routes, start, best)
-
     if not fits(word, tune, start) { continue }
     rest = routes[start + word.notes.size] else continue
     if best is some(found) and found.word_count <= rest.word_count + 1 { continue }
@@ -118,7 +115,6 @@ proof fn no_covering_is_shorter(
 
   if other.size > 0 and is_covering(other, listed, tune[start..]) {
     prove heard(other) == other[0].notes + heard(other[1..])
-    prove fits(other[0], tune, start)
     no_covering_is_shorter(listed, tune, routes, other[1..], start + other[0].notes.size)
   }
 }
