@@ -168,10 +168,10 @@ pub fn listen_at_door() {
   gap = @hinted_gap else return
   move_to(gap.start)
   (key, spelling) = (@save_key, gap.best[0].spelling)
-  @saves.change(all => all.get_or_insert(key, Progress {}).listens.get_or_insert(spelling, 0) += 1)
+  @saves.change(all => all.get_or_insert(key, Progress {}).count_listen(spelling))
 }
 
 pub fn count_peek() {
   key = @save_key
-  @saves.change(all => all.get_or_insert(key, Progress {}).peeks += 1)
+  @saves.change(all => all.get_or_insert(key, Progress {}).count_peek())
 }

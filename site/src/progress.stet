@@ -12,6 +12,26 @@ SavedWord is Json
 pub data Progress { words: List<SavedWord> = [], listens: Map<Text, u32> = Map(), peeks: u32 = 0 }
 Progress is Json
 
+// Anyone can edit what's saved, so a count may be anywhere in its range. It stops at the top.
+pub fn Progress.count_peek(edit self) {
+  claim never panics
+  claim @peeks == min(old @peeks + 1, u32.max_value())
+  claim identical(self, Progress { ..old self, peeks: @peeks })
+
+  @peeks = @peeks.saturating_add(1)
+}
+
+pub fn Progress.count_listen(edit self, spelling: Str) {
+  claim never panics
+  claim @listens.get(spelling) is some(count)
+    and count == min((old @listens.get(spelling) else 0) + 1, u32.max_value())
+  claim every other, count in old @listens { other == spelling or @listens.get(other) == count }
+  claim identical(self, Progress { ..old self, listens: @listens })
+
+  @listens[spelling] = (@listens.get(spelling) else 0).saturating_add(1)
+}
+
+// It would take two billion counts to overflow this, and a browser's storage can't hold them.
 pub fn Progress.hint_count(self) -> Int { @listens.values().sum(count => Int(count)) + @peeks }
 
 pub fn saved_words(sheet: Sheet) -> List<SavedWord> {

@@ -75,3 +75,39 @@ test "a jingle and a single with the same number are saved apart" {
   tab.visit("/?tune=1")
   expect tab.texts(css(".inked")) == ["F", "Ew"]
 }
+
+test "a save whose counts are at their limit can still be played and finished" {
+  tab = open_blank_tab()
+  tab.store(:local, "progress", `{"single-1":{"listens":{"lifeguard":0},"peeks":4294967295}}`)
+  tab.visit("/?tune=1")
+  tab.click("Songbook")
+  tab.click("Close")
+  tab.type("Your word", "lifeguard defrosted bacon bullfrog ")
+  expect tab.texts(css(".result strong")) == ["4 words, right on par, with 4,294,967,295 hints."]
+}
+
+test "every control works after a damaged save" {
+  progress = each(
+    `{"listens":{"lifeguard":4294967295,"bullfrog":4294967295,"":1},"peeks":4294967295}`,
+    `{"listens":{"lifeguard":-1}}`,
+    `{"peeks":4294967296}`,
+    `{"words":[{"start":9223372036854775807,"spelling":"go"}]}`,
+    `{"words":[{"start":-9223372036854775808,"spelling":"go"}]}`,
+    `{"words":[{"start":9007199254740991,"spelling":"go"}]}`,
+    `{"words":[{"start":-9007199254740991,"spelling":"go"}]}`,
+    `{"words":[{"start":0,"spelling":""},{"start":0,"spelling":"fé"}]}`,
+    `{"words":null}`,
+    `{"words":[`,
+  )
+  tab = open_blank_tab()
+  tab.store(:local, "progress", `{"single-1":` + progress + "}")
+  tab.visit("/?tune=1")
+  expect tab.texts(css(".tally dd")) == ["16", "0", "4"]
+  tab.click("Songbook")
+  tab.click("lifeguard")
+  tab.click("Hint")
+  tab.type("Your word", "defrosted bacon bullfrog ")
+  tab.reload()
+  expect tab.texts(css(".karaoke")) == ["LIFEGUARD DEFROSTED BACON BULLFROG"]
+  expect tab.has_text(css(".result"), "4 words, right on par, with")
+}
