@@ -1,7 +1,7 @@
 // Help for a player who's stuck, worked out from the best way to fill each gap on the sheet.
 import ./covering { fewest_words, fits }
 import ./sheet { Sheet }
-import ./words { Word, note_of }
+import ./words { Word, gets_upstairs, note_of_char }
 
 // A run of notes that have no word, and the fewest words that would cover it.
 pub data Gap { start: Int, end: Int, best: List<Word> }
@@ -24,13 +24,30 @@ pub fn gaps_in(listed: [Word], sheet: Sheet) -> List<Gap> {
 
 // A word as it's heard through the door, such as "D·AG··". Its first few thumps may be made out.
 pub fn muffled(word: Word, made_out: Int = 0) -> Text {
+  claim utf8_chars(result) == as_heard(utf8_chars(word.spelling), made_out)
+
   var heard = "", thumps = 0
-  for letter in word.spelling.bytes {
-    if note_of(letter) is none { thumps += 1 }
-    heard.push_char(if note_of(letter) is none and thumps > made_out { '·' } else { Char(letter) })
+  spec var done: List<Int> = []
+  for letter in word.spelling.chars {
+    invariant done + utf8_chars(_rest) == utf8_chars(word.spelling)
+    invariant utf8_chars(heard) == as_heard(done, made_out)
+    invariant thumps == done.count(it => not gets_upstairs(it))
+
+    spec done = done + [Int(letter)]
+    is_thump = note_of_char(letter) is none
+    if is_thump { thumps += 1 }
+    heard.push_char(if is_thump and thumps > made_out { '·' } else { letter.upper_ascii() })
   }
 
-  heard.upper_ascii()
+  heard
+}
+
+// A letter shows in capitals if it's a note or one of the first thumps, and otherwise as a dot.
+spec fn as_heard(letters: [Int], made_out: Int) -> [Int] {
+  last = letters.last() else return []
+  is_clear = gets_upstairs(last) or letters.count(letter => not gets_upstairs(letter)) <= made_out
+  capital = if 'a' <= last <= 'z' { last - 'a' + 'A' } else { last }
+  as_heard(letters[..letters.size - 1], made_out) + [if is_clear { capital } else { Int('·') }]
 }
 
 // Listed words that sound alike, in alphabetical order.

@@ -18,3 +18,7 @@ test "the shelves hold just the words that fit" {
   expect shelves.map(shelf => "{shelf.note_count} {written(shelf.words)}")
     == ["3 drag dragon", "1 do"]
 }
+
+test "a letter with an accent is one thump" {
+  expect muffled(word("café")) == "CAF·" and muffled(word("café"), made_out: 1) == "CAFé"
+}

@@ -10,6 +10,14 @@ pub table Note | letter: u8 | label: Str {
   g            | 'g'        | "G"
 }
 
+// What the page shows for a note is that note's own letter, in capitals.
+claim every note: Note {
+  note.label.size == 1 and note.label[0] - 'A' == note.letter - 'a'
+}
+
+// The brief's rule, for claims to use. The code goes by `note_of`, so each checks the other.
+pub spec fn gets_upstairs(letter: Int) -> Bool { 'a' <= letter <= 'g' }
+
 // Gives none for a letter that only thumps. Words are kept in lower case.
 pub table note_of(letter: u8) -> Note? {
   'a'  => :a
@@ -22,8 +30,10 @@ pub table note_of(letter: u8) -> Note? {
   else => none
 }
 
+pub fn note_of_char(letter: Char) -> Note? { note_of(try u8.of(letter)) }
+
 pub fn sound_of(spelling: Str) -> List<Note> {
-  claim result.map(note => note.letter) == spelling.bytes.filter(letter => 'a' <= letter <= 'g')
+  claim result.map(note => note.letter) == spelling.bytes.filter(letter => gets_upstairs(letter))
 
   var notes = List<Note>()
   for letter in spelling.bytes {
@@ -35,12 +45,13 @@ pub fn sound_of(spelling: Str) -> List<Note> {
 
 // A word that can be heard upstairs.
 pub type Word { pub readonly spelling: Text, pub readonly notes: List<Note> }
-  claim @notes.map(note => note.letter) == @spelling.bytes.filter(letter => 'a' <= letter <= 'g')
+  claim @notes.map(note => note.letter) == @spelling.bytes.filter(letter => gets_upstairs(letter))
   claim @notes.size > 0
 
 // Gives none for a word that's all thumps, such as "rhythm".
 pub fn Word.of(spelling: Str) -> Word? {
   claim if result is some(word) { word.spelling == spelling }
+  claim (result is not none) == any letter in spelling.bytes { gets_upstairs(letter) }
 
   notes = sound_of(spelling)
   if notes.is_empty() { return none }
@@ -53,10 +64,21 @@ pub fn spell_out(notes: [Note]) -> Text { notes.map(note => note.label).join(" "
 // The part of a word that's written under one note, with the thumps on each side of its letter.
 pub data Piece { before: Text, note: Note, after: Text = "" }
 
+spec fn Piece.letters(self) -> [u8] { @before.bytes + [@note.letter] + @after.bytes }
+
 pub fn Word.pieces(self) -> List<Piece> {
+  claim result.map(piece => piece.note) == @notes
+  claim result.flat_map(piece => piece.letters()) == @spelling.bytes
+
   var pieces = List<Piece>(), leading = ""
   for letter in @spelling.chars {
-    if u8.of(letter) is some(byte) and note_of(byte) is some(note) {
+    invariant pieces.flat_map(piece => piece.letters()) + leading.bytes + _rest.bytes
+      == @spelling.bytes
+    invariant pieces.is_empty() or leading.is_empty()
+    invariant pieces.map(piece => piece.note.letter) + _rest.bytes.filter(it => gets_upstairs(it))
+      == @notes.map(note => note.letter)
+
+    if note_of_char(letter) is some(note) {
       pieces.push(Piece { before: replace(edit leading, ""), note })
     } else if pieces.is_empty() {
       leading.push_char(letter)

@@ -16,3 +16,8 @@ test "a word is cut into a piece for each note" {
   word = Word.of("spaghetti") else panic("it has notes")
   expect word.pieces().map(it => "{it.before}{it.note.label}{it.after}") == ["spA", "Gh", "Etti"]
 }
+
+test "a letter with an accent is a thump" {
+  word = Word.of("écafé") else panic("it has notes")
+  expect word.pieces().map(it => "{it.before}{it.note.label}{it.after}") == ["éC", "A", "Fé"]
+}
