@@ -21,11 +21,16 @@ pub type Sheet {
 
 // The position just past the word that begins at `start`, or `start` itself if none does.
 fn end_of(starts: [Word?], start: Int) -> Int {
+  require 0 <= start < starts.size
+  claim never panics
+
   if starts[start] is some(word) { start + word.notes.size } else { start }
 }
 
 pub fn Sheet.new(tune: [Note]) -> Sheet {
   require not tune.is_empty()
+  claim result.tune == tune and result.cursor == 0
+  claim every slot in result.starts { slot is none }
 
   Sheet { tune, starts: List.filled(tune.size, none), cursor: 0 }
 }
@@ -59,12 +64,23 @@ spec fn reach_just(starts: [Word?], end: Int) -> Bool {
 }
 
 spec fn has_word(starts: [Word?], note: Int) -> Bool {
-  any start in 0..starts.size { start <= note < end_of(starts, start) }
+  any start, slot in starts {
+    slot is some(word) and start <= note < start + word.notes.size
+  }
 }
 
 pub fn Sheet.words(self) -> List<Word> { @starts.filter_map(slot => slot) }
 
-pub fn Sheet.open_count(self) -> Int { @tune.size - @words().sum(word => word.notes.size) }
+pub fn Sheet.open_count(self) -> Int {
+  claim result == range_list(0, @tune.size).count(note => not has_word(@starts, note))
+
+  var count = 0
+  for note in 0..@tune.size {
+    if not @is_covered(note) { count += 1 }
+  }
+
+  count
+}
 
 // The finished lyric, which is what opens the door. It's none while any note has no word.
 pub fn Sheet.lyric(self) -> List<Word>? {
@@ -87,6 +103,11 @@ pub fn Sheet.lyric(self) -> List<Word>? {
 
 // The words that this one would push off the sheet.
 pub fn Sheet.bumped_by(self, word: Word, start: Int) -> List<Word> {
+  claim result
+    == range_list(0, @tune.size)
+      .filter(other => overlaps(@starts, other, word, start))
+      .filter_map(other => @starts[other])
+
   var bumped = List<Word>()
   for other, slot in @starts {
     if slot is some(found) and overlaps(@starts, other, word, start) { bumped.push(found) }
@@ -96,7 +117,10 @@ pub fn Sheet.bumped_by(self, word: Word, start: Int) -> List<Word> {
 }
 
 fn overlaps(starts: [Word?], other: Int, word: Word, start: Int) -> Bool {
-  other < start + word.notes.size and start < end_of(starts, other)
+  require 0 <= other < starts.size
+  claim never panics
+
+  other - word.notes.size < start and start < end_of(starts, other)
 }
 
 // A word goes at the cursor if it can. Failing that, it goes where it bumps the fewest others.
@@ -107,6 +131,11 @@ pub fn Sheet.spot_for(self, word: Word) -> Int? {
   }
 
   claim if fits(word, @tune, @cursor) { result == @cursor }
+  claim if not fits(word, @tune, @cursor) and result is some(start) {
+    every other in 0..@tune.size {
+      if fits(word, @tune, other) { @bumped_by(word, start).size <= @bumped_by(word, other).size }
+    }
+  }
 
   if fits(word, @tune, @cursor) { return @cursor }
 
@@ -137,6 +166,14 @@ pub fn Sheet.place(edit self, word: Word, start: Int) -> Bool {
     if result and other != start {
       @starts[other]
         == if overlaps(old @starts, other, word, start) { none } else { old @starts[other] }
+    }
+  }
+
+  // The player never loses a word that shares no note with the new one.
+  claim every other, slot in old @starts {
+    if slot is some(kept)
+        and (other + kept.notes.size <= start or start + word.notes.size <= other) {
+      @starts[other] == kept
     }
   }
 
@@ -171,6 +208,17 @@ fn Sheet.first_open(self, from: Int) -> Int? {
 
 // Takes away the word that covers this note, and leaves the cursor where it began.
 pub fn Sheet.remove(edit self, note: Int) {
+  claim @tune == old @tune
+  claim every start, slot in old @starts {
+    if slot is some(word) and start <= note < start + word.notes.size {
+      @starts[start] is none and @cursor == start
+    } else {
+      @starts[start] == slot
+    }
+  }
+
+  claim if not has_word(old @starts, note) { identical(self, old self) }
+
   start = @start_of(note) else return
   @starts[start] = none
   @cursor = start
@@ -178,6 +226,7 @@ pub fn Sheet.remove(edit self, note: Int) {
 
 pub fn Sheet.move_to(edit self, note: Int) {
   require 0 <= note < @tune.size
+  claim @cursor == note and @tune == old @tune and @starts == old @starts
 
   @cursor = note
 }

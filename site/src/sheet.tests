@@ -42,3 +42,9 @@ test "any of a word's notes removes it" {
   sheet.remove(each(3..6))
   expect written(sheet.words()) == "bad" and sheet.cursor == 3
 }
+
+test "an open note, or one that isn't in the tune, has no word to remove" {
+  var sheet = sheet_with("badegg", [("bad", 0)])
+  sheet.remove(each(-1, 3, 5, 6))
+  expect sheet == sheet_with("badegg", [("bad", 0)])
+}

@@ -2,7 +2,7 @@
 import ../melody { Tone, lowest_step }
 import ../preview { Preview }
 import ../sheet { Sheet }
-import ../words { Word, note_of }
+import ../words { Word, gets_upstairs, note_of }
 import ./score { Cue, Hit, Score }
 
 const thump_seconds = 0.12
@@ -13,6 +13,11 @@ const ring_seconds = 0.12
 
 // There's room before the first note for the thumps that a word may begin with.
 const lead_in_seconds = 0.3
+
+// The pitches in a score, in order, without its thumps.
+spec fn steps_in(score: Score) -> [Int] {
+  score.hits.filter(hit => hit.instrument != :thump).map(hit => hit.step)
+}
 
 fn add_note(edit score: Score, at: F64, seconds: F64, tones: [Tone], index: Int) {
   score.hits.push(Hit {
@@ -32,9 +37,15 @@ fn add_thump(edit score: Score, at: F64, letter: u8) {
 
 // The whole tune in its rhythm, with the thumps of any words that are on the sheet.
 pub fn whole_tune(tones: [Tone], sheet: Sheet, eighth: F64) -> Score {
+  claim if tones.size == sheet.tune.size { steps_in(result) == tones.map(tone => tone.step) }
+
   var score = Score {}, at = 0.0, seconds = lead_in_seconds
   for index, thumps in thumps_between_notes(sheet) {
+    invariant index <= tones.size and steps_in(score) == tones[..index].map(tone => tone.step)
+
     for position, letter in thumps.bytes {
+      invariant steps_in(score) == tones[..index].map(tone => tone.step)
+
       add_thump(edit score, at + seconds * F64(position + 1) / F64(thumps.size + 1), letter)
     }
 
@@ -49,6 +60,8 @@ pub fn whole_tune(tones: [Tone], sheet: Sheet, eighth: F64) -> Score {
 
 // The letters that thump before each note, and then those that come after the last.
 fn thumps_between_notes(sheet: Sheet) -> List<Text> {
+  claim result.size == sheet.tune.size + 1
+
   var thumps: List<Text> = List.filled(sheet.tune.size + 1, "")
   for start, slot in sheet.starts {
     word = slot else continue
@@ -63,8 +76,18 @@ fn thumps_between_notes(sheet: Sheet) -> List<Text> {
 
 // A word that has just gone on the sheet, spelled out briskly.
 pub fn one_word(tones: [Tone], word: Word, start: Int) -> Score {
+  require 0 <= start <= tones.size - word.notes.size
+  claim steps_in(result) == tones[start..start + word.notes.size].map(tone => tone.step)
+  claim result.hits.map(hit => hit.instrument != :thump)
+    == word.spelling.bytes.map(letter => gets_upstairs(letter))
+
   var score = Score {}, at = 0.0, index = start
-  for letter in word.spelling.bytes {
+  for position, letter in word.spelling.bytes {
+    invariant index == start + word.spelling.bytes[..position].count(it => gets_upstairs(it))
+    invariant index <= tones.size and steps_in(score) == tones[start..index].map(tone => tone.step)
+    invariant score.hits.map(hit => hit.instrument != :thump)
+      == word.spelling.bytes[..position].map(it => gets_upstairs(it))
+
     if note_of(letter) is none {
       add_thump(edit score, at, letter)
       at += thump_seconds
