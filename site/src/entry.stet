@@ -41,7 +41,44 @@ fn why_unlisted(spelling: Str) -> Refusal {
 pub fn enter(listed: [Word], edit sheet: Sheet, spelling: Str) -> Verdict {
   claim sheet.tune == old sheet.tune
   claim if result is :refused(_) { identical(sheet, old sheet) }
+  claim if result is :fits(word, start) {
+    listed.has(word)
+      and word.spelling == spelling
+      and fits(word, sheet.tune, start)
+      and sheet.starts[start] == word
+  }
+
+  claim every word in listed {
+    every start: Int {
+      if word.spelling == spelling and fits(word, sheet.tune, start) { result is :fits(_, _) }
+    }
+  }
+
+  // An unlisted word never gets on the sheet.
+  claim if (old sheet).has_only(listed) { sheet.has_only(listed) }
+
+  // No other word comes or moves, and one goes only if it shares a note with this one.
+  claim if result is :fits(word, start) {
+    every other, slot in old sheet.starts {
+      if other != start {
+        sheet.starts[other]
+          == if slot is some(kept)
+              and (other + kept.notes.size <= start or start + word.notes.size <= other) {
+                slot
+              } else {
+                none
+              }
+      }
+    }
+  }
+
   spec cursor = old sheet.cursor
+  claim every word in listed {
+    if word.spelling == spelling and fits(word, sheet.tune, cursor) {
+      result == :fits(word, cursor)
+    }
+  }
+
   claim every word in listed {
     if word.spelling == spelling
         and fits(word, sheet.tune, cursor)

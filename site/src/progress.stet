@@ -34,7 +34,21 @@ pub fn Progress.count_listen(edit self, spelling: Str) {
 // It would take two billion counts to overflow this, and a browser's storage can't hold them.
 pub fn Progress.hint_count(self) -> Int { @listens.values().sum(count => Int(count)) + @peeks }
 
+// It has each word on the sheet, with its place, and nothing else.
+pub spec fn is_save_of(words: [SavedWord], sheet: Sheet) -> Bool {
+  (every saved in words {
+    0 <= saved.start < sheet.starts.size
+      and sheet.starts[saved.start] is some(word)
+      and word.spelling == saved.spelling
+  })
+    and every start, slot in sheet.starts {
+      slot is none or any saved in words { saved.start == start }
+    }
+}
+
 pub fn saved_words(sheet: Sheet) -> List<SavedWord> {
+  claim is_save_of(result, sheet)
+
   var saved = List<SavedWord>()
   for start, slot in sheet.starts {
     if slot is some(word) { saved.push(SavedWord { start, spelling: word.spelling }) }
@@ -45,8 +59,27 @@ pub fn saved_words(sheet: Sheet) -> List<SavedWord> {
 
 // Anyone can edit what's saved, so each word is judged again, and left out if it breaks a rule.
 pub fn Progress.sheet(self, listed: [Word], tune: [Note]) -> Sheet {
+  require not tune.is_empty()
+  claim never panics
+  claim result.tune == tune and result.has_only(listed)
+
+  // What was saved comes back as it was.
+  claim every original: Sheet {
+    if original.tune == tune and original.has_only(listed) and is_save_of(@words, original) {
+      result.starts == original.starts
+    }
+  }
+
   var sheet = Sheet(tune)
-  for saved in @words {
+  for index, saved in @words {
+    invariant sheet.tune == tune and sheet.has_only(listed)
+    invariant every original: Sheet {
+      if original.tune == tune and original.has_only(listed) and is_save_of(@words, original) {
+        (every start, slot in sheet.starts { slot is none or slot == original.starts[start] })
+          and every done in @words[..index] { sheet.starts[done.start] is not none }
+      }
+    }
+
     if look_up(listed, saved.spelling) is some(word) { _ = sheet.place(word, saved.start) }
   }
 

@@ -69,6 +69,12 @@ spec fn has_word(starts: [Word?], note: Int) -> Bool {
   }
 }
 
+pub spec fn Sheet.has_only(self, listed: [Word]) -> Bool {
+  every slot in @starts {
+    if slot is some(word) { listed.has(word) }
+  }
+}
+
 pub fn Sheet.words(self) -> List<Word> { @starts.filter_map(slot => slot) }
 
 pub fn Sheet.open_count(self) -> Int {
