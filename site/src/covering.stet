@@ -4,6 +4,13 @@ import ./words { Note, Word }
 // What's heard upstairs when these words are sung, one after another.
 pub spec fn heard(lyric: [Word]) -> [Note] { lyric.flat_map(word => word.notes) }
 
+// The note on which one of a lyric's words begins.
+pub spec fn first_note(lyric: [Word], index: Int) -> Int {
+  require 0 <= index <= lyric.size
+
+  heard(lyric[..index]).size
+}
+
 pub spec fn is_covering(lyric: [Word], listed: [Word], tune: [Note]) -> Bool {
   heard(lyric) == tune and every word in lyric { listed.has(word) }
 }

@@ -1,6 +1,6 @@
 // Decides what becomes of a word that the player has typed.
-import ./covering { fits, heard, is_covering }
-import ./sheet { Sheet }
+import ./covering { first_note, fits, heard, is_covering }
+import ./sheet { Sheet, finishes_with }
 import ./words { Note, Word, sound_of }
 
 pub type Refusal = not_letters | all_thumps | not_listed | not_in_tune
@@ -108,4 +108,46 @@ pub fn accepts_any_covering(listed: [Word], tune: [Note], covering: [Word]) -> B
   }
 
   sheet.lyric() is not none
+}
+
+// Nor does anything call this. A player who clicks each word's first note before typing it may go
+// in any order, and type a word again. Whatever was on the sheet, it ends up with just that lyric.
+pub fn accepts_any_order(
+  listed: [Word],
+  take sheet: Sheet,
+  covering: [Word],
+  order: [Int],
+) -> Bool {
+  proved require is_covering(covering, listed, sheet.tune)
+  proved require every index in order { 0 <= index < covering.size }
+  proved require every index in 0..covering.size { order.has(index) }
+  claim result
+
+  for turn, index in order {
+    invariant sheet.tune == heard(covering)
+    invariant every done in order[..turn] {
+      sheet.starts.get(first_note(covering, done)) == some(some(covering[done]))
+    }
+
+    word = covering[index]
+    start = covering[..index].sum(earlier => earlier.notes.size)
+    prove start == first_note(covering, index)
+    prove sheet.tune == heard(covering[..index]) + word.notes + heard(covering[index + 1..])
+    prove fits(word, sheet.tune, start)
+    prove every other in 0..covering.size {
+      if other < index {
+        first_note(covering, other) + covering[other].notes.size <= start
+      }
+    }
+
+    prove every other in 0..covering.size {
+      if other > index { start + word.notes.size <= first_note(covering, other) }
+    }
+
+    sheet.move_to(start)
+    _ = enter(listed, edit sheet, word.spelling)
+  }
+
+  proof finishes_with(sheet, covering)
+  sheet.lyric() is some(lyric) and lyric == covering
 }

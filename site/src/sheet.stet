@@ -1,5 +1,5 @@
 // The player's lyric sheet, which is a tune with words under some of its notes.
-import ./covering { fits, heard }
+import ./covering { first_note, fits, heard }
 import ./words { Note, Word }
 
 // `starts` has an item for each note, which is the word that begins there. The cursor is the note
@@ -69,6 +69,10 @@ spec fn has_word(starts: [Word?], note: Int) -> Bool {
   }
 }
 
+pub spec fn Sheet.is_finished(self) -> Bool {
+  every note in 0..@tune.size { has_word(@starts, note) }
+}
+
 pub spec fn Sheet.has_only(self, listed: [Word]) -> Bool {
   every slot in @starts {
     if slot is some(word) { listed.has(word) }
@@ -91,7 +95,7 @@ pub fn Sheet.open_count(self) -> Int {
 // The finished lyric, which is what opens the door. It's none while any note has no word.
 pub fn Sheet.lyric(self) -> List<Word>? {
   claim if result is some(lyric) { heard(lyric) == @tune and lyric == @words() }
-  claim (result is not none) == every note in 0..@tune.size { has_word(@starts, note) }
+  claim (result is not none) == @is_finished()
 
   var lyric = List<Word>(), at = 0
   while at < @tune.size {
@@ -235,4 +239,36 @@ pub fn Sheet.move_to(edit self, note: Int) {
   claim @cursor == note and @tune == old @tune and @starts == old @starts
 
   @cursor = note
+}
+
+// A sheet that has each word of a covering in its place is finished, and has no other words.
+pub proof fn finishes_with(sheet: Sheet, lyric: [Word]) {
+  require heard(lyric) == sheet.tune
+  require every index, word in lyric {
+    sheet.starts.get(first_note(lyric, index)) == some(some(word))
+  }
+
+  claim sheet.is_finished() and sheet.starts.filter_map(slot => slot) == lyric
+
+  begins_with(sheet, lyric, lyric.size)
+}
+
+proof fn begins_with(sheet: Sheet, lyric: [Word], count: Int) {
+  require 0 <= count <= lyric.size
+  require every index, word in lyric {
+    sheet.starts.get(first_note(lyric, index)) == some(some(word))
+  }
+
+  claim first_note(lyric, count) <= sheet.tune.size
+  claim sheet.starts[..first_note(lyric, count)].filter_map(slot => slot) == lyric[..count]
+  claim every note in 0..first_note(lyric, count) { has_word(sheet.starts, note) }
+
+  if count > 0 {
+    begins_with(sheet, lyric, count - 1)
+    start = first_note(lyric, count - 1)
+    prove sheet.starts[start] == lyric[count - 1]
+    prove first_note(lyric, count) == start + lyric[count - 1].notes.size
+    prove sheet.starts[start..first_note(lyric, count)].filter_map(slot => slot)
+      == [lyric[count - 1]]
+  }
 }

@@ -126,3 +126,26 @@ test "words and hints still work when nothing can be saved" {
   for button in ["Hint", "Hear more"] { tab.click(button) }
   expect hint(tab) == "DEFR···ED"
 }
+
+// A lyric from its last word to its first, with the note on which each begins.
+const backward = [
+  ("go", 16), ("if", 15), ("by", 14), ("back", 11), ("defrosted", 6), ("lifeguard", 1),
+]
+
+test "words that come out of order find their own places, and may bump each other" {
+  tab = open_tab("/?tune=1")
+  for (spelling, _) in backward { tab.type("Your word", "{spelling} ") }
+  expect inked(tab) == "liF E Gu Ar D D E Frost E D B A Ck"
+  expect tab.texts(css(".tally dd")) == ["3", "3", "4"]
+}
+
+test "the same words finish the lyric if each one's first note is clicked first" {
+  tab = open_tab("/?tune=1")
+  letters = tab.texts(css(".letter"))
+  for (spelling, note) in backward {
+    tab.click("Note {note}, {letters[note - 1]}")
+    tab.type("Your word", "{spelling} ")
+  }
+
+  expect tab.texts(css(".karaoke")) == ["LIFEGUARD DEFROSTED BACK BY IF GO"]
+}
