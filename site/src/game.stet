@@ -4,7 +4,7 @@ import storage
 import ./audio/arrangement { Style, arrange }
 import ./audio/door
 import ./entry { enter }
-import ./hints { gaps_in, muffled }
+import ./hints { muffled, plan_for }
 import ./melody { tones_for }
 import ./player
 import ./preview { Preview, explain, forecast }
@@ -145,14 +145,14 @@ pub fn start_over() {
   player.stop()
 }
 
-live gaps = gaps_in(@book.words, @sheet)
+live plan = plan_for(@book.words, @sheet)
 
 // The fewest words that the lyric can have, if those on the sheet stay.
-pub live best_finish = @sheet.words().size + @gaps.sum(gap => gap.best.size)
+pub live best_finish = @plan.lyric.size
 pub live hint_count = @saved.hint_count()
 
 // A hint is about the first word of the gap at the cursor, or else of the next one.
-live hinted_gap = @gaps.first_where(gap => @sheet.cursor < gap.end) else @gaps.first()
+live hinted_gap = @plan.gaps.first_where(gap => @sheet.cursor < gap.end) else @plan.gaps.first()
 live hinted_word = @hinted_gap.map(gap => gap.best[0])
 pub live hint = overheard()
 pub live has_more_to_hear = @hint?.contains("·") else true

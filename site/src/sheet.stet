@@ -63,7 +63,7 @@ spec fn reach_just(starts: [Word?], end: Int) -> Bool {
     and every note in 0..end { has_word(starts, note) }
 }
 
-spec fn has_word(starts: [Word?], note: Int) -> Bool {
+pub spec fn has_word(starts: [Word?], note: Int) -> Bool {
   any start, slot in starts {
     slot is some(word) and start <= note < start + word.notes.size
   }
@@ -77,6 +77,25 @@ pub spec fn Sheet.has_only(self, listed: [Word]) -> Bool {
   every slot in @starts {
     if slot is some(word) { listed.has(word) }
   }
+}
+
+// Whether a player could go on from `begun` to finish with this sheet, and erase nothing.
+pub spec fn Sheet.completes(self, begun: Sheet, listed: [Word]) -> Bool {
+  @tune == begun.tune
+    and @is_finished()
+    and @has_only(listed)
+    and every start, slot in begun.starts { slot is none or @starts[start] == slot }
+}
+
+// No word has notes on both sides of this position.
+pub spec fn Sheet.breaks_at(self, at: Int) -> Bool {
+  0 <= at <= @tune.size and every start in 0..at { end_of(@starts, start) <= at }
+}
+
+pub spec fn Sheet.words_between(self, from: Int, to: Int) -> [Word] {
+  require 0 <= from <= to <= @tune.size
+
+  @starts[from..to].filter_map(slot => slot)
 }
 
 pub fn Sheet.words(self) -> List<Word> { @starts.filter_map(slot => slot) }
@@ -270,5 +289,26 @@ proof fn begins_with(sheet: Sheet, lyric: [Word], count: Int) {
     prove first_note(lyric, count) == start + lyric[count - 1].notes.size
     prove sheet.starts[start..first_note(lyric, count)].filter_map(slot => slot)
       == [lyric[count - 1]]
+  }
+}
+
+// Between two breaks, a finished sheet's words sound just that part of the tune.
+pub proof fn sounds_between(sheet: Sheet, from: Int, to: Int) {
+  require sheet.is_finished(), sheet.breaks_at(from), sheet.breaks_at(to), from <= to
+  decreases to - from
+  claim heard(sheet.words_between(from, to)) == sheet.tune[from..to]
+
+  if from < to {
+    prove has_word(sheet.starts, from)
+    prove sheet.starts[from] is not none
+    if sheet.starts[from] is some(word) {
+      next = from + word.notes.size
+      prove next <= to and sheet.breaks_at(next)
+      sounds_between(sheet, next, to)
+      prove sheet.starts[from + 1..next].filter_map(slot => slot) == []
+      prove sheet.starts[from..next] == [some(word)] + sheet.starts[from + 1..next]
+      prove sheet.words_between(from, next) == [word]
+      prove sheet.words_between(from, to) == [word] + sheet.words_between(next, to)
+    }
   }
 }
