@@ -3,30 +3,29 @@ import router
 import storage
 import ./audio/arrangement { Style, arrange }
 import ./audio/door
-import ./entry { enter }
-import ./hints { muffled, plan_for }
+import ./hints { muffled }
 import ./melody { tones_for }
 import ./player
 import ./preview { Preview, explain, forecast }
 import ./progress { Progress, saved_words }
-import ./puzzle { compose }
-import ./sheet { Sheet }
+import ./round { Round }
 import ./songbook { Songbook }
 import ./tunes
 import ./words { Word }
 
-pub live book = Songbook.built_in()
 live saves = storage.slot("progress", Map<Text, Progress>(), on.outside_change: catch_up())
 
-// This follows `tunes.current`, and changes along with the sheet, so the two always agree.
+// This follows `tunes.current`, and changes along with the round, so the two always agree.
 pub var id = tunes.current
 live save_key = "{@id.length.name}-{@id.seed}"
 live saved = @saves.value.get(@save_key) else Progress {}
-pub live puzzle = compose(@book, @id)
+var round = Round(Frozen.of(Songbook.built_in()), @id, @saved)
+pub live book = @round.book
+pub live puzzle = @round.puzzle
 pub live tones = tones_for(@puzzle.notes, @id.seed)
 pub live style = Style.for_seed(@id.seed)
-pub var sheet = @saved.sheet(@book.words, @puzzle.notes)
-pub live lyric = @sheet.lyric()
+pub live sheet = @round.sheet
+pub live lyric = @round.lyric()
 
 // What's in the field, and why it was last refused.
 pub var typed = ""
@@ -41,7 +40,7 @@ task follow_tune {
   restart on tunes.current
 
   @id = tunes.current
-  @sheet = @saved.sheet(@book.words, @puzzle.notes)
+  @round = Round(@book, @id, @saved)
   @typed = ""
   @complaint = none
 
@@ -62,7 +61,7 @@ pub fn play_tune() {
 // Takes in what another tab has done to the same tune.
 fn catch_up() {
   if @saved.words == saved_words(@sheet) { return }
-  @sheet = @saved.sheet(@book.words, @puzzle.notes)
+  @round.load(@saved)
   player.stop()
 }
 
@@ -87,7 +86,7 @@ pub fn submit() {
   waiting = @spellings
   @typed = ""
   for index, spelling in waiting {
-    match enter(@book.words, edit @sheet, spelling) {
+    match @round.enter(spelling) {
       :fits(word, start) => player.perform(:phrase, door.one_word(@tones, word, start))
       :refused(refusal) => {
         @typed = waiting[index..].join(" ")
@@ -121,7 +120,7 @@ pub fn pick_note(note: Int) {
 }
 
 pub fn move_to(note: Int) {
-  @sheet.move_to(note.clamp(0, @sheet.tune.size - 1))
+  @round.move_to(note)
   @complaint = none
 }
 
@@ -132,20 +131,20 @@ pub live erasable =
 
 pub fn erase() {
   note = @erasable else return
-  @sheet.remove(note)
+  @round.remove(note)
   @complaint = none
   save_sheet()
   player.stop()
 }
 
 pub fn start_over() {
-  @sheet = Sheet(@puzzle.notes)
+  @round.load(Progress {})
   set_typed("")
   save_sheet()
   player.stop()
 }
 
-live plan = plan_for(@book.words, @sheet)
+live plan = @round.plan()
 
 // The fewest words that the lyric can have, if those on the sheet stay.
 pub live best_finish = @plan.lyric.size

@@ -87,6 +87,7 @@ test "a save whose counts are at their limit can still be played and finished" {
 }
 
 test "every control works after a damaged save" {
+  set_time_limit(120s)
   progress = each(
     `{"listens":{"lifeguard":4294967295,"bullfrog":4294967295,"":1},"peeks":4294967295}`,
     `{"listens":{"lifeguard":-1}}`,

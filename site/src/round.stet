@@ -1,0 +1,70 @@
+// One tune, its par and the player's sheet. The page keeps them in one value, so that the rules
+// that tie them to the songbook hold whatever a handler does.
+import ./covering { fits, is_covering }
+import ./entry { Verdict }
+import ./hints { Plan, plan_for }
+import ./progress { Progress }
+import ./puzzle { Puzzle, TuneId, compose }
+import ./sheet { Sheet }
+import ./songbook { Songbook }
+import ./words { Word }
+
+pub type Round {
+  pub readonly book: Frozen<Songbook>,
+  pub readonly puzzle: Puzzle,
+  pub readonly sheet: Sheet,
+}
+  claim @sheet.tune == @puzzle.notes and @sheet.has_only(@book.words)
+  claim is_covering(@puzzle.par_lyric, @book.words, @puzzle.notes)
+  claim every other: List<Word> {
+    if is_covering(other, @book.words, @puzzle.notes) { @puzzle.par_lyric.size <= other.size }
+  }
+
+pub fn Round.new(book: Frozen<Songbook>, id: TuneId, saved: Progress) -> Round {
+  claim result.book.words == book.words and result.puzzle.notes.size == id.length.note_count
+
+  puzzle = compose(book.value, id)
+  Round { book, sheet: saved.sheet(book.words, puzzle.notes), puzzle }
+}
+
+pub fn Round.lyric(self) -> List<Word>? {
+  claim (result is not none) == @sheet.is_finished()
+
+  // A finished lyric has only listed words, so it can't be under par.
+  claim if result is some(lyric) {
+    is_covering(lyric, @book.words, @puzzle.notes) and lyric.size >= @puzzle.par()
+  }
+
+  @sheet.lyric()
+}
+
+pub fn Round.plan(self) -> Plan {
+  claim result.lyric.size >= @puzzle.par()
+
+  plan_for(@book.words, @sheet)
+}
+
+pub fn Round.enter(edit self, spelling: Str) -> Verdict {
+  claim identical(self, Round { ..old self, sheet: @sheet })
+  claim every word in @book.words {
+    every start: Int {
+      if word.spelling == spelling and fits(word, @puzzle.notes, start) {
+        result is :fits(_, at) and @sheet.starts[at] == word
+      }
+    }
+  }
+
+  entry.enter(@book.words, edit @sheet, spelling)
+}
+
+pub fn Round.remove(edit self, note: Int) { @sheet.remove(note) }
+
+// A note that's past either end stands for the one at that end.
+pub fn Round.move_to(edit self, note: Int) {
+  claim never panics
+
+  @sheet.move_to(note.clamp(0, @sheet.tune.size - 1))
+}
+
+// Puts the saved words in place of those on the sheet.
+pub fn Round.load(edit self, saved: Progress) { @sheet = saved.sheet(@book.words, @puzzle.notes) }
