@@ -46,6 +46,7 @@ pub fn enter(listed: [Word], edit sheet: Sheet, spelling: Str) -> Verdict {
       and word.spelling == spelling
       and fits(word, sheet.tune, start)
       and sheet.starts[start] == word
+      and (old sheet).spot_for(word) == start
   }
 
   claim every word in listed {

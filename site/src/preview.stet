@@ -1,17 +1,29 @@
 // What the page shows and says about a word while it's being typed.
 import ./entry { Refusal, look_up }
 import ./sheet { Sheet }
-import ./words { Word, spell_out }
+import ./words { Word, gets_upstairs, spell_out }
 
 // Where a half-typed word would go, and how many of its first notes are right there.
 pub data Preview { word: Word, start: Int, right_count: Int }
 
 pub fn Preview.of(sheet: Sheet, spelling: Str) -> Preview? {
+  claim (result is not none) == any letter in spelling.bytes { gets_upstairs(letter) }
+
+  // A word is penciled in whole just when Enter has a place for it, and in that very place.
+  claim if result is some(preview) {
+    preview.word.spelling == spelling
+      and sheet.spot_for(preview.word)
+        == if preview.is_in_tune() { some(preview.start) } else { none }
+  }
+
   word = try Word.of(spelling)
   start = sheet.spot_for(word) else sheet.cursor
   var right_count = 0
   while right_count < word.notes.size
       and sheet.tune.get(start + right_count) == word.notes[right_count] {
+    invariant 0 <= right_count <= word.notes.size and start + right_count <= sheet.tune.size
+    invariant sheet.tune[start..start + right_count] == word.notes[..right_count]
+
     right_count += 1
   }
 
