@@ -66,3 +66,12 @@ test "the staff draws the tune's rhythm" {
   expect tab.texts(css(".cell:has(circle) .letter")) == ["G", "B"]
   expect tab.texts(css(".cell:has(.hollow) .letter")) == ["F", "G"]
 }
+
+test "notes in the upper octave are drawn at the top of the staff" {
+  tab = open_tab("/?tune=20270301")
+
+  // B is on the middle line, E is in the top space, and D is on the line below that.
+  for (index, height) in [(2, "38"), (3, "23"), (4, "28")] {
+    expect tab.attribute(css(".phrase:first-child .cell:nth-child({index}) .head"), "cy") == height
+  }
+}

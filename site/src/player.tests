@@ -67,3 +67,10 @@ test "a note sounds when it's clicked" {
   open_tab("/?tune=1").click("Note 13, C")
   expect played() == ["C"]
 }
+
+test "a word sounds its own notes wherever it goes, and then thumps in the tune" {
+  tab = open_tab("/?tune=1")
+  tab.type("Your word", "bacon ")
+  tab.click("Play the tune")
+  expect played()[5..] == ["BAC··", "FEGADDEFEDBAC··BFG"]
+}

@@ -1,3 +1,5 @@
+import codec
+import sha256
 import ./helpers { words_in, written }
 import ./words { sound_of, spell_out }
 
@@ -50,4 +52,18 @@ test "different seeds give different tunes" {
     seed => best_draft(book.favorites(), TuneId { length: :single, seed }).notes,
   )
   expect Set.of(tunes).size == 100
+}
+
+// Saved words and friends' links name a tune only by its seed, so a change here would spoil them.
+test "a seed gives the tune that it always has" {
+  book = Songbook.built_in()
+  var tunes = ""
+  for length in Length.all {
+    for seed in 0..100 {
+      tunes.add("{spell_out(best_draft(book.favorites(), TuneId { length, seed }).notes)}\n")
+    }
+  }
+
+  expect tunes.lines()[3] == "C B A D E F E D"
+  expect codec.hex(sha256.sha256(tunes))[..16] == "c359aa4298293c3e"
 }

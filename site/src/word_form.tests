@@ -149,3 +149,11 @@ test "the same words finish the lyric if each one's first note is clicked first"
 
   expect tab.texts(css(".karaoke")) == ["LIFEGUARD DEFROSTED BACK BY IF GO"]
 }
+
+test "a hint goes back to the first gap, if the cursor is past the last" {
+  tab = open_tab("/?tune=1")
+  tab.type("Your word", "bullfrog ")
+  tab.click("Note 16, G, in BULLFROG")
+  tab.click("Hint")
+  expect hint(tab) == "··FEG·A·D"
+}

@@ -19,24 +19,30 @@ fn samples_of(file: [u8]) -> List<F32> {
 
 test "a jingle is played, sung and saved" with test_tabs {
   set_time_limit(120s)
+
+  // The first is the band's own lyric, and the second isn't.
+  (lyric, first_word, file_name) = each(
+    ("gargled earwig ", "GARGLED", "gargled-earwig.wav"),
+    ("gag red eating ", "GAG", "gag-red-eating.wav"),
+  )
   tab = open_tab("/?tune=1&length=jingle")
   tab.click("Play the tune")
   expect becomes_true(1s, () => tab.count(css(".sounding")) == 1)
-  tab.type("Your word", "gargled earwig ")
-  expect becomes_true(5s, () => tab.texts(css(".bubble")) == ["GARGLED"])
+  tab.type("Your word", lyric)
+  expect becomes_true(5s, () => tab.texts(css(".bubble")) == [first_word])
 
   tab.click("Save the song")
   expect becomes_true(5s, () => tab.downloads().size == 1)
   song = tab.downloads()[0]
-  expect song.name == "gargled-earwig.wav"
+  expect song.name == file_name
 
   // Eight bars at 118 beats a minute take just over 16 seconds.
   expect song.body.size / (2 * sample_rate) == 16
 
   // It's the whole band with the player's own words, to within the rounding to 16 bits.
   samples = samples_of(song.body)
-  tones = tones_for(sound_of("gargled earwig"), 1)
-  expected = arrange(:disco, tones, words_in("gargled earwig")).render()
+  tones = tones_for(sound_of(lyric), 1)
+  expected = arrange(:disco, tones, words_in(lyric)).render()
   expect song.body[..header_size] == wav.encode(expected)[..header_size]
   expect samples.size == expected.size
   expect every index, sample in samples { (sample - expected[index]).abs() < 0.0001 }
