@@ -134,7 +134,6 @@ pub fn accepts_any_order(
     start = covering[..index].sum(earlier => earlier.notes.size)
     prove start == first_note(covering, index)
     prove sheet.tune == heard(covering[..index]) + word.notes + heard(covering[index + 1..])
-    prove fits(word, sheet.tune, start)
     prove every other in 0..covering.size {
       if other < index {
         first_note(covering, other) + covering[other].notes.size <= start

@@ -75,6 +75,7 @@ pub fn plan_for(listed: [Word], sheet: Sheet) -> Plan {
   Plan { gaps, lyric }
 }
 
+// The gap that begins at `start`, and runs to the next word or the end of the tune.
 fn gap_from(listed: [Word], sheet: Sheet, start: Int) -> Gap {
   proved require sheet.breaks_at(start) and start < sheet.tune.size and sheet.starts[start] is none
   proved require start == 0 or has_word(sheet.starts, start - 1)
@@ -96,8 +97,9 @@ fn gap_from(listed: [Word], sheet: Sheet, start: Int) -> Gap {
       other.breaks_at(end) and best.size <= other.words_between(start, end).size
     }
   } by {
-    prove other.breaks_at(end)
     sounds_between(other, start, end)
+
+    // However the player fills the gap, those words are a covering of it, so `best` is no longer.
     prove is_covering(other.words_between(start, end), listed, sheet.tune[start..end])
   }
 
@@ -120,6 +122,7 @@ spec fn has_at(lyric: [Word], word: Word, start: Int) -> Bool {
   any index in 0..lyric.size { lyric[index] == word and first_note(lyric, index) == start }
 }
 
+// Adding words to the end of a lyric moves none of those that it has.
 proof fn keeps_places(lyric: [Word], more: [Word]) {
   claim every index in 0..lyric.size {
     (lyric + more)[index] == lyric[index]

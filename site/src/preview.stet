@@ -21,9 +21,6 @@ pub fn Preview.of(sheet: Sheet, spelling: Str) -> Preview? {
   var right_count = 0
   while right_count < word.notes.size
       and sheet.tune.get(start + right_count) == word.notes[right_count] {
-    invariant 0 <= right_count <= word.notes.size and start + right_count <= sheet.tune.size
-    invariant sheet.tune[start..start + right_count] == word.notes[..right_count]
-
     right_count += 1
   }
 

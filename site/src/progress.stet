@@ -72,7 +72,6 @@ pub fn Progress.sheet(self, listed: [Word], tune: [Note]) -> Sheet {
 
   var sheet = Sheet(tune)
   for index, saved in @words {
-    invariant sheet.tune == tune and sheet.has_only(listed)
     invariant every original: Sheet {
       if original.tune == tune and original.has_only(listed) and is_save_of(@words, original) {
         (every start, slot in sheet.starts { slot is none or slot == original.starts[start] })

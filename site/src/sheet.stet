@@ -285,8 +285,6 @@ proof fn begins_with(sheet: Sheet, lyric: [Word], count: Int) {
   if count > 0 {
     begins_with(sheet, lyric, count - 1)
     start = first_note(lyric, count - 1)
-    prove sheet.starts[start] == lyric[count - 1]
-    prove first_note(lyric, count) == start + lyric[count - 1].notes.size
     prove sheet.starts[start..first_note(lyric, count)].filter_map(slot => slot)
       == [lyric[count - 1]]
   }
@@ -298,17 +296,9 @@ pub proof fn sounds_between(sheet: Sheet, from: Int, to: Int) {
   decreases to - from
   claim heard(sheet.words_between(from, to)) == sheet.tune[from..to]
 
-  if from < to {
-    prove has_word(sheet.starts, from)
-    prove sheet.starts[from] is not none
-    if sheet.starts[from] is some(word) {
-      next = from + word.notes.size
-      prove next <= to and sheet.breaks_at(next)
-      sounds_between(sheet, next, to)
-      prove sheet.starts[from + 1..next].filter_map(slot => slot) == []
-      prove sheet.starts[from..next] == [some(word)] + sheet.starts[from + 1..next]
-      prove sheet.words_between(from, next) == [word]
-      prove sheet.words_between(from, to) == [word] + sheet.words_between(next, to)
-    }
+  if from < to and sheet.starts[from] is some(word) {
+    next = from + word.notes.size
+    sounds_between(sheet, next, to)
+    prove sheet.starts[from + 1..next].filter_map(slot => slot) == []
   }
 }

@@ -85,8 +85,6 @@ pub fn one_word(tones: [Tone], word: Word, start: Int) -> Score {
   for position, letter in word.spelling.bytes {
     invariant index == start + word.spelling.bytes[..position].count(it => gets_upstairs(it))
     invariant index <= tones.size and steps_in(score) == tones[start..index].map(tone => tone.step)
-    invariant score.hits.map(hit => hit.instrument != :thump)
-      == word.spelling.bytes[..position].map(it => gets_upstairs(it))
 
     if note_of(letter) is none {
       add_thump(edit score, at, letter)
