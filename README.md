@@ -43,7 +43,7 @@ The proofs stop at the page and at the score. These are only tested:
 
 - that each key and button makes the right call, through game.stet and round.stet, and all that the page shows. game.tests plays eight tunes against a plain model, and reads back the words, par, the door, the hints and "You can still make par" after each move;
 - that the built-in list lets the band finish writing any tune, and has a word for each note alone, so that a hint can fill any gap. The page would panic if either were false;
-- that a seed gives the same tune in every version, for 300 tunes;
+- that a seed's tune doesn't change, which is checked for 300 of them;
 - lower-casing what's typed, which gap a hint is about, and the wording of each message;
 - the browser's storage: reloads, two tabs, full storage and damaged text;
 - the sound. Tests measure the samples' pitch, timing and loudness, and read the saved WAV file back. test/listen.mjs records what the built site sends to Chromium's speakers, and checks a key, the tune, the song's solo, Stop and Mute. Nobody has yet judged it by ear.
