@@ -23,6 +23,25 @@ test "today is the player's own day, and moves on overnight" {
   expect letters(tab) == "BEDBGBEADEDBABED"
 }
 
+test "Back finds the day's tune and its words, even after midnight" {
+  tab = open_tab("/")
+  tab.type("Your word", "bed ")
+  wait(24h)
+  tab.click(each("New jingle, 8 notes", "Today"))
+  tab.back()
+  expect letters(tab) == "BEDBGBEADEDBABED"
+  expect tab.texts(css(".inked")) == ["B", "E", "D"]
+}
+
+test "a tune stops being today's at midnight, and stays on the page" {
+  tab = open_tab("/")
+  wait(14h + 59m)
+  expect tab.texts(css("h2")) == ["Today’s tune"]
+  wait(2m)
+  expect tab.texts(css("h2")) == ["Single no. 20270301"]
+  expect letters(tab) == "BEDBGBEADEDBABED"
+}
+
 test "a new tune starts clean, and its address gives a friend the same notes" {
   (button, count) =
     each(("New jingle, 8 notes", 8), ("New single, 16 notes", 16), ("New epic, 32 notes", 32))
