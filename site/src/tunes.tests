@@ -1,4 +1,5 @@
 // A test's clock starts on 1 March 2027, at nine in the morning UTC.
+import random
 import test_tabs { BrowserTab, css, open_blank_tab, open_tab, wait }
 import ./audio/quiet { QuietSpeaker }
 import ./audio/speaker { Speaker }
@@ -40,6 +41,56 @@ test "a tune stops being today's at midnight, and stays on the page" {
   wait(2m)
   expect tab.texts(css("h2")) == ["Single no. 20270301"]
   expect letters(tab) == "BEDBGBEADEDBABED"
+}
+
+type Move = new_tune | today | back | forward | wait_half_a_day
+
+// A tune that the player has opened, with its number and the notes that it had then.
+data Visit { name: Text, letters: Text }
+
+test "as days go by, Back and Forward find the same tunes, and only the day's own is today's" {
+  set_time_limit(120s)
+  tab = open_tab("/")
+  var rng = random.new(each(1, 2, 3)), hour = 9, todays_name = "Single no. 20270301"
+  var history: List<Visit> = [Visit { name: todays_name, letters: letters(tab) }], place = 0
+  for _ in 0..30 {
+    var opened: Text? = none
+    match Move.all[rng.below(Move.all.size)] {
+      :new_tune => {
+        tab.click("New jingle, 8 notes")
+        opened = tab.texts(css("h2"))[0]
+      }
+      :today => {
+        tab.click("Today")
+        if history[place].name != todays_name { opened = todays_name }
+      }
+      :back if place > 0 => {
+        tab.back()
+        place -= 1
+      }
+      :forward if place < history.size - 1 => {
+        tab.forward()
+        place += 1
+      }
+      else => {
+        wait(12h)
+        hour += 12
+        todays_name = "Single no. {20270301 + hour / 24}"
+      }
+    }
+
+    if opened is some(name) {
+      place += 1
+      history.truncate(place)
+      history.push(Visit { name, letters: letters(tab) })
+    }
+
+    visit = history[place]
+    expect letters(tab) == visit.letters
+    expect tab.texts(css("h2"))[0]
+      == if visit.name == todays_name { "Today’s tune" } else { visit.name }
+    expect tab.attribute("Today", "aria-pressed") == "{visit.name == todays_name}"
+  }
 }
 
 test "a new tune starts clean, and its address gives a friend the same notes" {
