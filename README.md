@@ -13,7 +13,7 @@ It's written in Stet, whose pages are experimental. It has only been tried in Ch
 
 - Type a word, and press Enter or Space. It goes at the cursor if it fits there, and otherwise wherever it replaces the fewest words. Click a note to move the cursor. In an empty field, the arrows move it and Backspace erases a word.
 - **Hint** gives the shape of the best word to start the gap with, such as `D·AG··`, and then its letters one by one. **Songbook** lists the words that fit at the cursor. Each use of either is counted in your result.
-- There's a tune for each day, by your own calendar, and new ones of 8, 16 or 32 notes. The address names the tune, and the browser keeps your words for each.
+- There's a tune for each day, by your own calendar, and new ones of 8, 16 or 32 notes. The bare address `/` opens today's. Each has an address of its own too, such as `/?tune=20270108` for that day's, and the browser keeps your words for each.
 - When you've finished, you can save the song as a WAV file, or copy a challenge for a friend.
 
 ## The rules

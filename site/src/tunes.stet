@@ -25,15 +25,28 @@ task follow_address {
   @current = in_address()
 }
 
-// The address may not change here, if the page has been open since yesterday.
+// One long sleep until midnight would miss a change of time zone, or a laptop's own sleep.
+task follow_calendar {
+  loop {
+    await sleep(1m)
+    @today = of_today()
+  }
+}
+
+// An address that names no tune means another one tomorrow, so none is left in the history.
+fn open(id: TuneId) {
+  if id == @current { return }
+  router.replace(tune_names.address(@current))
+  router.push(tune_names.address(id))
+}
+
 fn open_today() {
   @today = of_today()
-  @current = @today
-  router.push("/")
+  open(@today)
 }
 
 pub fn open_new(length: Length) {
-  router.push(tune_names.address(TuneId { length, seed: 1 + Random.below(random_seed_count) }))
+  open(TuneId { length, seed: 1 + Random.below(random_seed_count) })
 }
 
 pub view TunePicker() {
