@@ -26,3 +26,9 @@ test "the favorites are just those that the vocabulary names" {
   expect Songbook.built_in().favorites().map(it => it.spelling).join(" ")
     == favorite_spellings.words().list().join(" ")
 }
+
+test "dopey and cagey take their endings as English spells them" {
+  listed = all_words()
+  (right, wrong) = each(("dopier", "dopeyer"), ("cagiest", "cageyest"))
+  expect listed.has(word(right)) and not listed.has(word(wrong))
+}
