@@ -32,3 +32,26 @@ test "dopey and cagey take their endings as English spells them" {
   (right, wrong) = each(("dopier", "dopeyer"), ("cagiest", "cageyest"))
   expect listed.has(word(right)) and not listed.has(word(wrong))
 }
+
+// These end like irregular words, but their regular forms have been read and are right.
+const checked_by_hand = """
+  belief blouse bonus booth bus caboose cafe carafe chief chorus circus doghouse gaffe genius
+  giraffe greenhouse grey gulf house human lighthouse mongoose octopus platypus red virus walrus
+  warehouse
+  """
+
+// English has rules of its own for words that end in these ways, as in "cavemen", "dying",
+// "panicked" and "dopier". Such a word belongs in others.txt, with each of its forms.
+test "no word is given the regular endings unless they suit it" {
+  (vocabulary, doubtful_ends) = each(
+    (nouns, "man fe lf eaf ief is us iz ouse oose ooth child quy"),
+    (verbs, "ie oe ye c"),
+    (irregular_verbs, "ie oe ye c o"),
+    (adjectives, "ey c ful ous ing ed"),
+  )
+  for spelling in vocabulary.words() {
+    if doubtful_ends.words().list().any(end => spelling.ends_with(end)) {
+      expect checked_by_hand.words().list().has(spelling)
+    }
+  }
+}
