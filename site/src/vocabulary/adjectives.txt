@@ -1,11 +1,11 @@
 angry
 bad baggy bald beady beefy big black bland blank bleak blond bloody blue blunt blurry bold bony
 bossy bouncy brainy brave breezy brief bright brisk broad brown bubbly bulky bumpy bushy busy
-cagey calm catchy chatty cheap cheeky cheery cheesy chewy chilly chubby chunky clammy classy clean
+calm catchy chatty cheap cheeky cheery cheesy chewy chilly chubby chunky clammy classy clean
 clear clever close cloudy clumsy coarse cold comfy cool corny cozy crabby crafty craggy cranky crazy
 creaky creamy creepy crisp crispy crude cruel crumbly crunchy crusty cuddly curly cute
 daffy daft dainty damp dandy dark dead deadly deaf dear deep deft dense dim dingy dirty dizzy dodgy
-dopey dotty drab drafty dreamy dreary droopy drowsy dry dull dumb dusty
+dotty drab drafty dreamy dreary droopy drowsy dry dull dumb dusty
 early easy edgy eerie empty
 faint fair fancy fast fat feeble feisty few fierce filthy fine firm fishy fit fizzy flabby flaky
 flashy flat flimsy floppy fluffy foamy foggy fond foul frail freaky free fresh friendly frisky

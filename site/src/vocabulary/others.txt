@@ -21,7 +21,8 @@ bled blew bliss blissful blood blown blubber blues bluish bogus boldly bonkers b
 botany both bought bound boyfriend braille bran brass bravado bravely bravery bravo breaded breadth
 breakable bred brie briefly brightly brilliant brimful brittle broccoli broke broken bronze brought
 brunch brutal built bungee burnt but by bye
-cacao cacti cactus cad caffeine caged caked calcium calf calico calmly calves came camouflage candid
+cacao cacti cactus cad caffeine caged cagey cagier cagiest
+caked calcium calf calico calmly calves came camouflage candid
 candied canned cannot capable capacity cappuccino carbon cardboard cardiac carefree careful
 carefully careless cargo carnage carp casual catfish catnap catnip cattle caught caution cautious
 caved caveman cavemen caviar celery celestial central ceramic certain certainly chaff champagne
@@ -39,7 +40,8 @@ decidedly decked decor deeply deer default defiance defiant deficit definite def
 delectable deliberate delicate delicious delightful delivery deluge deluxe denim density dental
 dependable deranged desperate despite destiny dew diabolical diagonal dialogue did didgeridoo die
 died dies diesel different difficult digital dignified dignity dill din dire directly dirt dismal
-distant distinct divine do does dogged doing domestic domino dominoes done dough down downbeat
+distant distinct divine do does dogged doing domestic domino dominoes done dopey dopier dopiest
+dough down downbeat
 downhill downstairs downtown downward downwards drainage dramatic drank drastic drat drawn dreadful
 dreamt dregs drew driftwood driven drove drudgery drunk drunken due dug dung dungarees duo duration
 during dusk dwarf dye dyed dying dynamic dynamite
