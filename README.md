@@ -9,51 +9,58 @@ A word game. A band rehearses in the basement, and only the letters A to G get t
 
 It's written in Stet, whose pages are experimental. It has only been tried in Chromium.
 
+## Open questions for the owner
+
+1. **Should a covering finish however it's typed?** A word that fits in several places may go where the player didn't mean it, and a later word then replaces it. On Single no. 1, GO IF BY BACK DEFROSTED LIFEGUARD leaves three notes open. FEW GLAD DEFROSTED BACON BULLFROG leaves two, if note 8 was clicked first. The line under the field says what a word will replace. The page could instead move the earlier word to another place where it fits.
+2. **Should erasing have an Undo?** Start over, Erase and Backspace act at once, and are saved. Backspace takes the word at or before the cursor, which may not be the last one typed: on Single no. 1, after LIFEGUARD and BULLFROG, it takes LIFEGUARD.
+3. **Should there be a way back to earlier days?** Reloading the bare address after midnight opens the new day's tune. Yesterday's words are kept, but the player has to know its address. The page could list the tunes that have been begun.
+4. **Should one damaged save cost only its own tune?** If one tune's entry can't be read, every tune starts afresh, with no notice. The old text is kept in the browser under `progress.unread`. The page isn't known to write such an entry itself.
+5. **Should "Show a lyric that makes par" count as a hint?** It doesn't, so a player can read it, start over, and share "right on par" with no hints.
+
 ## How to play
 
-- Type a word, and press Enter or Space. It goes at the cursor if it fits there, and otherwise wherever it replaces the fewest words. Click a note to move the cursor. In an empty field, the arrows move it and Backspace erases a word.
+- Type a word, and press Enter or Space. It goes at the cursor if it fits there, and otherwise wherever it replaces the fewest words. Click a note to move the cursor. In an empty field, the arrows move it and Backspace erases the word at or before it.
 - **Hint** gives the shape of the best word to start the gap with, such as `D·AG··`, and then its letters one by one. **Songbook** lists the words that fit at the cursor. Each use of either is counted in your result.
 - There's a tune for each day, by your own calendar, and new ones of 8, 16 or 32 notes. The bare address `/` opens today's. Each has an address of its own too, such as `/?tune=20270108` for that day's, and the browser keeps your words for each.
 - When you've finished, you can save the song as a WAV file, or copy a challenge for a friend.
 
 ## The rules
 
-These are proved, for any list of words, of every call that returns.
+These are proved, for any list of words. The proofs say that an answer is right, and not that the page never crashes or hangs. A *covering* is a row of listed words that sounds the whole tune, and the *sheet* is the tune with the player's words under it.
 
 | Rule | Where |
 |-|-|
 | A word's notes are exactly its letters from A to G, in order, with none skipped. Only a word with no such letter has no notes. | words.stet |
 | A word is cut into one piece for each of its notes, with no letter lost. A hint shows its notes, and hides just the thumps that haven't been made out. | words.stet, hints.stet |
-| The score for the tune has each of its pitches, in order. The score for a word has the pitches above it, and a thump for each other letter. | audio/door.stet |
+| While the door is shut, the music that's written for the tune has each of its notes, in order. That for an accepted word has the word's notes, and a thump for each other letter. | audio/door.stet |
 | Every melody that's written can be covered by listed words. | puzzle.stet |
 | The par lyric covers the melody, and no covering by listed words is shorter. | covering.stet, puzzle.stet |
 | A word is accepted if, and only if, it's listed and its notes come in a row in the tune. A refused word leaves the sheet as it was. | entry.stet |
 | An accepted word goes at the cursor if it fits there, and otherwise where it replaces the fewest words, which is where the preview has it. It replaces only words that share a note with it. Erasing takes just the word under one note. | entry.stet, sheet.stet, preview.stet |
-| Typing any correct covering on an empty sheet, from first word to last, finishes the lyric. | entry.stet |
+| Typing any covering from first word to last finishes the lyric, if the sheet is empty and the cursor is on the first note. | entry.stet |
 | Typing it in any other order gives just that lyric, if each word's first note is clicked before it's typed. | entry.stet |
 | Words on the sheet never overlap. The lyric is finished just when every note has a word, and then it sounds exactly the tune. | sheet.stet |
 | The sheet only ever has listed words, however they were typed or loaded. So a finished lyric is never under par. | round.stet |
 | "The best you can do" is the size of a lyric that keeps the player's words, and no way to finish with them is shorter. Each gap's words are the fewest that cover it. | hints.stet |
-| The songbook's shelves have every listed word that fits at a note, and no others. | hints.stet |
+| The songbook offers every listed word that fits at a note, and no others. | hints.stet |
 | The words that are saved from a sheet load as they were. No list of saved words can crash the loading, and no saved count can overflow as it's added to. | progress.stet |
 
-**Out of order and without the clicks, a correct covering may not finish.** Each word is still accepted, but it may fit somewhere that the player didn't mean, and later words then replace it. On Single no. 1, GO IF BY BACK DEFROSTED LIFEGUARD leaves three notes open.
-
-The proofs stop at the page and at the score. These are only tested:
+The proofs stop short of the page and the sound. These are only tested:
 
 - that each key and button makes the right call, through game.stet and round.stet, and all that the page shows. game.tests plays eight tunes against a plain model, and reads back the words, par, the door, the hints and "You can still make par" after each move;
 - that the built-in list lets the band finish writing any tune, and has a word for each note alone, so that a hint can fill any gap. The page would panic if either were false;
 - that a seed's tune doesn't change, which is checked for 300 of them;
+- which tune is today's, and that Back and Forward find the same tunes on a later day;
 - lower-casing what's typed, which gap a hint is about, and the wording of each message;
 - the browser's storage: reloads, two tabs, full storage and damaged text;
-- the sound. Tests measure the samples' pitch, timing and loudness, and read the saved WAV file back. test/listen.mjs records what the built site sends to Chromium's speakers, and checks a key, the tune, the song's solo, Stop and Mute. Nobody has yet judged it by ear.
+- the sound, including each note's pitch and timing, and all of the song that plays once the door is open. Tests measure the samples, and read the saved WAV file back. test/listen.mjs records what the built site sends to Chromium's speakers, and checks a key, the tune, the song's solo, Stop and Mute. Nobody has yet judged it by ear.
 
 ## Choices that the brief left open
 
-- The list has about 15,700 words, made from a vocabulary that was written for this page and English's regular endings. It isn't a full dictionary, and par is the fewest *listed* words.
+- The list has about 15,700 words, made from a vocabulary that was written for this page and English's regular endings. No dictionary has checked its spelling. It isn't a full dictionary, and par is the fewest *listed* words.
 - A word may be used twice. One with no letter from A to G covers nothing, so it's refused.
 - Melodies are written from vocabulary/favorites.txt, so changing that file changes every seed's tune. Adding to the other files can only lower a par.
-- A saved word that's unlisted or out of place is dropped, and a count of hints stops at 4,294,967,295. If the saved text can't be read at all, every tune starts afresh.
+- A saved word that's unlisted or out of place is dropped, and a count of hints stops at 4,294,967,295.
 - The singer guesses pronunciation from spelling, and often gets it wrong.
 
 ## The code
