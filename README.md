@@ -9,20 +9,29 @@ A word game. A band rehearses in the basement, and only the letters A to G get t
 
 It's written in Stet, whose pages are experimental. It has only been tried in Chromium.
 
-## Open questions for the owner
-
-1. **Should a covering finish however it's typed?** A word that fits in several places may go where the player didn't mean it, and a later word then replaces it. On Single no. 1, GO IF BY BACK DEFROSTED LIFEGUARD leaves three notes open. FEW GLAD DEFROSTED BACON BULLFROG leaves two, if note 8 was clicked first. The line under the field says what a word will replace. The page could instead move the earlier word to another place where it fits.
-2. **Should erasing have an Undo?** Start over, Erase and Backspace act at once, and are saved. Backspace takes the word at or before the cursor, which may not be the last one typed: on Single no. 1, after LIFEGUARD and BULLFROG, it takes LIFEGUARD.
-3. **Should there be a way back to earlier days?** Reloading the bare address after midnight opens the new day's tune. Yesterday's words are kept, but the player has to know its address. The page could list the tunes that have been begun.
-4. **Should one damaged save cost only its own tune?** If one tune's entry can't be read, every tune starts afresh, with no notice. The old text is kept in the browser under `progress.unread`. The page isn't known to write such an entry itself.
-5. **Should "Show a lyric that makes par" count as a hint?** It doesn't, so a player can read it, start over, and share "right on par" with no hints.
-
 ## How to play
 
-- Type a word, and press Enter or Space. It goes at the cursor if it fits there, and otherwise wherever it replaces the fewest words. Click a note to move the cursor. In an empty field, the arrows move it and Backspace erases the word at or before it.
+- Type a word, and press Enter or Space. Earlier words move to make room for it, if they can. Click a note to move the cursor. In an empty field, the arrows move it and Backspace erases the word at or before it.
 - **Hint** gives the shape of the best word to start the gap with, such as `D·AG··`, and then its letters one by one. **Songbook** lists the words that fit at the cursor. Each use of either is counted in your result.
 - There's a tune for each day, by your own calendar, and new ones of 8, 16 or 32 notes. The bare address `/` opens today's. Each has an address of its own too, such as `/?tune=20270108` for that day's, and the browser keeps your words for each.
 - When you've finished, you can save the song as a WAV file, or copy a challenge for a friend.
+- If you finish over par, you can look at a lyric that makes par. From then on, that tune's result ends ", answer seen", even after Start over.
+
+## Where a word goes
+
+An accepted word is placed by the first of these that applies. The preview shows that place, and the line under the field names the words that will move or be replaced.
+
+1. If you chose the cursor's note and the word fits there, it goes there, and replaces what it overlaps. A note is chosen by a click, the arrows, erasing, Hint, or picking a word from the Songbook. It stays chosen until a word is accepted. The cursor isn't saved, so a reload, or a change to the words in another tab, ends the choice too.
+2. If it and all the words on the sheet can sit under the tune together, nothing is replaced, and earlier words move as needed. The new word goes at the cursor if any arrangement allows that. After that, as few words move as can.
+3. Otherwise it goes at the cursor if it fits there, or else at the first of the places where it replaces the fewest words. Nothing moves.
+
+Ties in the second rule are settled from the left. At the first note where two arrangements differ in their words of two or more notes, the one that begins the longer word there wins. Then the new word, followed by those that move in their order on the sheet, each takes the first place that's left for its notes.
+
+## Limits
+
+- Erasing has no Undo. Start over, Erase and Backspace act at once, and are saved. Backspace takes the word at or before the cursor, which may not be the last one typed.
+- An earlier day is reached by its address. After midnight, the bare address opens the new day's tune, and yesterday's words are kept.
+- A damaged save starts afresh. If one tune's entry can't be read, every tune starts again, with no notice. The old text is kept in the browser under `progress.unread`.
 
 ## The rules
 
