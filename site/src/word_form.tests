@@ -132,11 +132,55 @@ const backward = [
   ("go", 16), ("if", 15), ("by", 14), ("back", 11), ("defrosted", 6), ("lifeguard", 1),
 ]
 
-test "words that come out of order find their own places, and may bump each other" {
+test "words that come out of order make room for each other, and finish the lyric" {
   tab = open_tab("/?tune=1")
   for (spelling, _) in backward { tab.type("Your word", "{spelling} ") }
-  expect inked(tab) == "liF E Gu Ar D D E Frost E D B A Ck"
-  expect tab.texts(css(".tally dd")) == ["3", "3", "4"]
+  expect tab.texts(css(".karaoke")) == ["LIFEGUARD DEFROSTED BACK BY IF GO"]
+  expect tab.texts(css(".result strong")) == ["6 words, 2 over par."]
+}
+
+test "a word that went where the player clicked moves on when its notes are needed" {
+  tab = open_tab("/?tune=1")
+  tab.click("Note 8, F")
+  tab.type("Your word", "few glad ")
+  expect tab.is_visible("Note 8, F, in FEW") and tab.is_visible("Note 9, E, in FEW")
+  tab.type("Your word", "defrosted ")
+  expect tab.is_visible("Note 1, F, in FEW") and tab.is_visible("Note 2, E, in FEW")
+  tab.type("Your word", "bacon bullfrog ")
+  expect tab.texts(css(".result strong")) == ["5 words, 1 over par."]
+}
+
+test "the line names the word that will move, which is saved in its new place" {
+  tab = open_tab("/?tune=1")
+  tab.type("Your word", "go ")
+  expect tab.is_visible("Note 3, G, in GO")
+  tab.type("Your word", "lifeguard")
+  expect tab.texts(css(".remark")) == ["LIFEGUARD covers notes 1 to 5, moving GO."]
+  tab.press("enter")
+  for _ in 0..2 {
+    expect inked(tab) == "liF E Gu Ar D Go"
+    expect tab.is_visible("Note 1, F, in LIFEGUARD") and tab.is_visible("Note 16, G, in GO")
+    expect tab.name_of(css(".cell[aria-current]")) == "Note 6, D"
+    tab.reload()
+  }
+}
+
+test "a word replaces what it overlaps on a note that the player chose" {
+  tab = open_tab("/?tune=1")
+  tab.type("Your word", "go ")
+  tab.click("Note 1, F")
+  tab.type("Your word", "lifeguard")
+  expect tab.texts(css(".remark")) == ["LIFEGUARD covers notes 1 to 5, in place of GO."]
+  tab.press("enter")
+  expect inked(tab) == "liF E Gu Ar D"
+}
+
+test "nothing moves if one of the words has nowhere else to go" {
+  tab = open_tab("/?tune=1")
+  tab.type("Your word", "few glad lifeguard")
+  expect tab.texts(css(".remark")) == ["LIFEGUARD covers notes 1 to 5, in place of FEW and GLAD."]
+  tab.press("enter")
+  expect inked(tab) == "liF E Gu Ar D"
 }
 
 test "the same words finish the lyric if each one's first note is clicked first" {
