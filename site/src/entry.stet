@@ -93,25 +93,23 @@ pub fn enter(listed: [Word], edit sheet: Sheet, spelling: Str) -> Verdict {
   verdict
 }
 
-// Nothing calls this. It's here to be proved: a player who types any correct covering, from its
-// first word to its last, finishes the lyric.
-pub fn accepts_any_covering(listed: [Word], tune: [Note], covering: [Word]) -> Bool {
-  proved require is_covering(covering, listed, tune) and tune.size > 0
+// Nothing calls this. It's here to be proved: from an empty sheet, the words of any covering
+// finish the lyric, in whatever order they're typed and wherever the cursor starts.
+pub fn accepts_any_covering(
+  listed: [Word],
+  take sheet: Sheet,
+  covering: [Word],
+  typed: [Word],
+) -> Bool {
+  proved require is_covering(covering, listed, sheet.tune) and is_permutation(typed, covering)
+  proved require every slot in sheet.starts { slot is none }
   claim result
 
-  var sheet = Sheet(tune)
-  for index, word in covering {
-    invariant sheet.tune == tune and sheet.is_filled_to(heard(covering[..index]).size)
-
-    prove tune == heard(covering[..index]) + word.notes + heard(covering[index + 1..])
-    prove fits(word, tune, sheet.cursor)
-    _ = enter(listed, edit sheet, word.spelling)
-  }
-
+  for word in typed { _ = enter(listed, edit sheet, word.spelling) }
   sheet.lyric() is not none
 }
 
-// Nor does anything call this. A player who clicks each word's first note before typing it may go
+// Nothing calls this either. A player who clicks each word's first note before typing it may go
 // in any order, and type a word again. Whatever was on the sheet, it ends up with just that lyric.
 pub fn accepts_any_order(
   listed: [Word],
