@@ -1,5 +1,6 @@
 // Decides what becomes of a word that the player has typed.
 import ./covering { first_note, fits, heard, is_covering }
+import ./landing { Landing }
 import ./sheet { Sheet, finishes_with }
 import ./words { Note, Word, sound_of }
 
@@ -16,22 +17,6 @@ pub fn look_up(listed: [Word], spelling: Str) -> Word? {
   listed.first_where(word => word.spelling == spelling)
 }
 
-pub fn judge(listed: [Word], sheet: Sheet, spelling: Str) -> Verdict {
-  claim if result is :fits(word, start) {
-    listed.has(word) and word.spelling == spelling and fits(word, sheet.tune, start)
-  }
-
-  claim every word in listed {
-    every start: Int {
-      if word.spelling == spelling and fits(word, sheet.tune, start) { result is :fits(_, _) }
-    }
-  }
-
-  word = look_up(listed, spelling) else return :refused(why_unlisted(spelling))
-  start = sheet.spot_for(word) else return :refused(:not_in_tune)
-  :fits(word, start)
-}
-
 fn why_unlisted(spelling: Str) -> Refusal {
   if not spelling.bytes.all(letter => letter is 'a'..='z') { return :not_letters }
   if sound_of(spelling).is_empty() { :all_thumps } else { :not_listed }
@@ -46,7 +31,6 @@ pub fn enter(listed: [Word], edit sheet: Sheet, spelling: Str) -> Verdict {
       and word.spelling == spelling
       and fits(word, sheet.tune, start)
       and sheet.starts[start] == word
-      and (old sheet).spot_for(word) == start
   }
 
   claim every word in listed {
@@ -58,24 +42,29 @@ pub fn enter(listed: [Word], edit sheet: Sheet, spelling: Str) -> Verdict {
   // An unlisted word never gets on the sheet.
   claim if (old sheet).has_only(listed) { sheet.has_only(listed) }
 
-  // No other word comes or moves, and one goes only if it shares a note with this one.
+  // The word goes where its landing says. No other comes or moves, except as that says, and one
+  // goes only if it still shares a note with this one.
   claim if result is :fits(word, start) {
-    every other, slot in old sheet.starts {
-      if other != start {
-        sheet.starts[other]
-          == if slot is some(kept)
-              and (other + kept.notes.size <= start or start + word.notes.size <= other) {
-                slot
-              } else {
-                none
-              }
+    Landing.of(old sheet, word) is some(landing)
+      and landing.start == start
+      and every other, slot in landing.sheet.starts {
+        if other != start {
+          sheet.starts[other]
+            == if slot is some(kept)
+                and (other + kept.notes.size <= start or start + word.notes.size <= other) {
+                  slot
+                } else {
+                  none
+                }
+        }
       }
-    }
   }
+
+  claim if result is :fits(_, _) { not sheet.is_chosen }
 
   spec cursor = old sheet.cursor
   claim every word in listed {
-    if word.spelling == spelling and fits(word, sheet.tune, cursor) {
+    if word.spelling == spelling and fits(word, sheet.tune, cursor) and old sheet.is_chosen {
       result == :fits(word, cursor)
     }
   }
@@ -88,9 +77,11 @@ pub fn enter(listed: [Word], edit sheet: Sheet, spelling: Str) -> Verdict {
     }
   }
 
-  verdict = judge(listed, sheet, spelling)
-  if verdict is :fits(word, start) { _ = sheet.place(word, start) }
-  verdict
+  word = look_up(listed, spelling) else return :refused(why_unlisted(spelling))
+  landing = Landing.of(sheet, word) else return :refused(:not_in_tune)
+  sheet = landing.sheet
+  _ = sheet.place(word, landing.start)
+  :fits(word, landing.start)
 }
 
 // Nothing calls this. It's here to be proved: from an empty sheet, the words of any covering

@@ -109,7 +109,9 @@ action open_door() {
   Window.scroll_into_view("house")
 }
 
+// The songbook lists the words for the cursor's note, so picking one chooses that note.
 pub fn choose(word: Word) {
+  move_to(@sheet.cursor)
   @typed = word.spelling
   submit()
 }

@@ -1,10 +1,12 @@
 // What the page shows and says about a word while it's being typed.
 import ./entry { Refusal, look_up }
+import ./landing { Landing }
 import ./sheet { Sheet }
 import ./words { Word, gets_upstairs, spell_out }
 
-// Where a half-typed word would go, and how many of its first notes are right there.
-pub data Preview { word: Word, start: Int, right_count: Int }
+// Where a half-typed word would go, how many of its first notes are right there, and which words
+// would move for it.
+pub data Preview { word: Word, start: Int, right_count: Int, moved: List<Word> }
 
 pub fn Preview.of(sheet: Sheet, spelling: Str) -> Preview? {
   claim (result is not none) == any letter in spelling.bytes { gets_upstairs(letter) }
@@ -12,19 +14,23 @@ pub fn Preview.of(sheet: Sheet, spelling: Str) -> Preview? {
   // A word is penciled in whole just when Enter has a place for it, and in that very place.
   claim if result is some(preview) {
     preview.word.spelling == spelling
-      and sheet.spot_for(preview.word)
-        == if preview.is_in_tune() { some(preview.start) } else { none }
+      and if Landing.of(sheet, preview.word) is some(landing) {
+        preview.is_in_tune() and preview.start == landing.start and preview.moved == landing.moved
+      } else {
+        not preview.is_in_tune()
+      }
   }
 
   word = try Word.of(spelling)
-  start = sheet.spot_for(word) else sheet.cursor
+  landing = Landing.of(sheet, word)
+  start = landing?.start else sheet.cursor
   var right_count = 0
   while right_count < word.notes.size
       and sheet.tune.get(start + right_count) == word.notes[right_count] {
     right_count += 1
   }
 
-  Preview { word, start, right_count }
+  Preview { word, start, right_count, moved: landing?.moved else [] }
 }
 
 pub fn Preview.end(self) -> Int { @start + @word.notes.size }
@@ -43,10 +49,19 @@ pub fn forecast(listed: [Word], sheet: Sheet, spelling: Str) -> Text {
 
   first = preview.start + 1
   notes = if word.notes.size == 1 { "note {first}" } else { "notes {first} to {preview.end()}" }
-  bumped = sheet.bumped_by(word, preview.start).map(it => it.shouted())
-  cost = if bumped.is_empty() { "" } else { ", in place of {bumped.join(" and ")}" }
+  bumped = sheet.bumped_by(word, preview.start)
+  cost = if not preview.moved.is_empty() {
+    ", moving {named(preview.moved)}"
+  } else if not bumped.is_empty() {
+    ", in place of {named(bumped)}"
+  } else {
+    ""
+  }
+
   "{word.shouted()} covers {notes}{cost}."
 }
+
+fn named(words: [Word]) -> Text { words.map(word => word.shouted()).join(" and ") }
 
 pub fn explain(refusal: Refusal, sheet: Sheet, spelling: Str) -> Text {
   shouted = spelling.upper_ascii()

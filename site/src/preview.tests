@@ -16,3 +16,14 @@ test "the forecast follows a word as it's typed" {
   expect sheet.place(word("egg"), 0)
   expect forecast(words_in("egg do dragon good"), sheet, typed) == expected
 }
+
+test "the preview is where there's room, and not at a cursor where none can be made" {
+  var sheet = Sheet(sound_of("gabcab"))
+  for (spelling, start) in [("buck", 2), ("go", 0)] { expect sheet.place(word(spelling), start) }
+  listed = words_in("about")
+  expect sheet.cursor == 1 and Preview.of(sheet, "about")?.start == 4
+  expect forecast(listed, sheet, "about") == "ABOUT covers notes 5 to 6."
+  sheet.move_to(1)
+  expect Preview.of(sheet, "about")?.start == 1
+  expect forecast(listed, sheet, "about") == "ABOUT covers notes 2 to 3, in place of BUCK."
+}

@@ -3,11 +3,12 @@ import ./covering { first_note, fits, heard }
 import ./words { Note, Word }
 
 // `starts` has an item for each note, which is the word that begins there. The cursor is the note
-// where the next word goes, if it fits there.
+// where the next word should go. It's chosen if the player has put it there since the last word.
 pub type Sheet {
   pub readonly tune: List<Note>,
   pub readonly starts: List<Word?>,
   pub readonly cursor: Int,
+  pub readonly is_chosen: Bool = false,
 }
   claim @starts.size == @tune.size and 0 <= @cursor < @tune.size
   // Each word sounds exactly the notes above it.
@@ -29,10 +30,22 @@ fn end_of(starts: [Word?], start: Int) -> Int {
 
 pub fn Sheet.new(tune: [Note]) -> Sheet {
   require not tune.is_empty()
-  claim result.tune == tune and result.cursor == 0
+  claim result.tune == tune and result.cursor == 0 and not result.is_chosen
   claim every slot in result.starts { slot is none }
 
   Sheet { tune, starts: List.filled(tune.size, none), cursor: 0 }
+}
+
+pub fn Sheet.with_starts(self, take starts: List<Word?>) -> Sheet {
+  proved require starts.size == @tune.size
+  proved require every start, slot in starts {
+    if slot is some(word) {
+      fits(word, @tune, start)
+        and every later in start + 1..start + word.notes.size { starts[later] is none }
+    }
+  }
+
+  Sheet { ..self, starts }
 }
 
 // Where the word that covers this note begins.
@@ -71,6 +84,15 @@ pub spec fn has_word(starts: [Word?], note: Int) -> Bool {
 
 pub spec fn Sheet.is_finished(self) -> Bool {
   every note in 0..@tune.size { has_word(@starts, note) }
+}
+
+// The word fits there, and would share a note with no other.
+pub spec fn Sheet.has_room(self, word: Word, start: Int) -> Bool {
+  fits(word, @tune, start) and every other, slot in @starts {
+    if slot is some(kept) {
+      other + kept.notes.size <= start or start + word.notes.size <= other
+    }
+  }
 }
 
 pub spec fn Sheet.has_only(self, listed: [Word]) -> Bool {
@@ -136,6 +158,7 @@ pub fn Sheet.bumped_by(self, word: Word, start: Int) -> List<Word> {
     == range_list(0, @tune.size)
       .filter(other => overlaps(@starts, other, word, start))
       .filter_map(other => @starts[other])
+  claim if fits(word, @tune, start) { result.is_empty() == @has_room(word, start) }
 
   var bumped = List<Word>()
   for other, slot in @starts {
@@ -152,7 +175,8 @@ fn overlaps(starts: [Word?], other: Int, word: Word, start: Int) -> Bool {
   other - word.notes.size < start and start < end_of(starts, other)
 }
 
-// A word goes at the cursor if it can. Failing that, it goes where it bumps the fewest others.
+// Where a word goes if no others move. That's the cursor if it fits there, and otherwise the first
+// place where it bumps the fewest.
 pub fn Sheet.spot_for(self, word: Word) -> Int? {
   claim if result is some(start) { fits(word, @tune, start) }
   claim if result is none {
@@ -190,7 +214,7 @@ pub fn Sheet.spot_for(self, word: Word) -> Int? {
 pub fn Sheet.place(edit self, word: Word, start: Int) -> Bool {
   claim result == fits(word, @tune, start) and @tune == old @tune
   claim if not result { identical(self, old self) }
-  claim if result { @starts[start] == word }
+  claim if result { @starts[start] == word and not @is_chosen }
   claim every other in 0..@tune.size {
     if result and other != start {
       @starts[other]
@@ -221,6 +245,7 @@ pub fn Sheet.place(edit self, word: Word, start: Int) -> Bool {
   })
 
   @cursor = @first_open(start + word.notes.size) else @first_open(0) else 0
+  @is_chosen = false
   true
 }
 
@@ -240,7 +265,7 @@ pub fn Sheet.remove(edit self, note: Int) {
   claim @tune == old @tune
   claim every start, slot in old @starts {
     if slot is some(word) and start <= note < start + word.notes.size {
-      @starts[start] is none and @cursor == start
+      @starts[start] is none and @cursor == start and @is_chosen
     } else {
       @starts[start] == slot
     }
@@ -250,14 +275,15 @@ pub fn Sheet.remove(edit self, note: Int) {
 
   start = @start_of(note) else return
   @starts[start] = none
-  @cursor = start
+  @move_to(start)
 }
 
 pub fn Sheet.move_to(edit self, note: Int) {
   require 0 <= note < @tune.size
-  claim @cursor == note and @tune == old @tune and @starts == old @starts
+  claim @cursor == note and @is_chosen and @tune == old @tune and @starts == old @starts
 
   @cursor = note
+  @is_chosen = true
 }
 
 // A sheet that has each word of a covering in its place is finished, and has no other words.

@@ -183,6 +183,49 @@ test "nothing moves if one of the words has nowhere else to go" {
   expect inked(tab) == "liF E Gu Ar D"
 }
 
+// FEW is on notes 8 and 9, and the cursor has come to note 6 by itself.
+fn with_few_in_the_way() -> BrowserTab {
+  tab = open_tab("/?tune=1")
+  tab.click("Note 8, F")
+  tab.type("Your word", "few glad ")
+  tab
+}
+
+type Choice = click | arrows | erasing | hint
+
+test "however a note is chosen, it stays chosen through a refused word" {
+  tab = with_few_in_the_way()
+  match each(Choice.click, :arrows, :erasing, :hint) {
+    :click => tab.click("Note 6, D")
+    :arrows => for key in ["left", "right"] { tab.press(key) }
+    :erasing => {
+      tab.type("Your word", "do ")
+      tab.press("backspace")
+    }
+    :hint => tab.click("Hint")
+  }
+
+  tab.type("Your word", "zzzb ")
+  tab.type("Your word", "defrosted")
+  expect tab.texts(css(".remark")) == ["DEFROSTED covers notes 6 to 10, in place of FEW."]
+}
+
+test "picking a word from the songbook chooses its note, and just looking doesn't" {
+  (button, words) =
+    each(("defrosted", "Gl A D D E Frost E D"), ("Close", "F Ew Gl A D D E Frost E D"))
+  tab = with_few_in_the_way()
+  tab.click("Songbook")
+  tab.click(button)
+  if button == "Close" { tab.type("Your word", "defrosted ") }
+  expect inked(tab) == words
+}
+
+test "the words that will move are named in their order on the sheet" {
+  tab = open_tab("/?tune=1")
+  tab.type("Your word", "go if lifeguard")
+  expect tab.texts(css(".remark")) == ["LIFEGUARD covers notes 1 to 5, moving IF and GO."]
+}
+
 test "the same words finish the lyric if each one's first note is clicked first" {
   tab = open_tab("/?tune=1")
   letters = tab.texts(css(".letter"))
