@@ -1,7 +1,7 @@
 // Decides what becomes of a word that the player has typed.
 import ./covering { first_note, fits, heard, is_covering }
-import ./landing { Landing }
-import ./sheet { Sheet, finishes_with }
+import ./landing { Landing, is_rearranged, same_total }
+import ./sheet { Sheet, fills_from, finishes_with }
 import ./words { Note, Word, sound_of }
 
 pub type Refusal = not_letters | all_thumps | not_listed | not_in_tune
@@ -60,6 +60,21 @@ pub fn enter(listed: [Word], edit sheet: Sheet, spelling: Str) -> Verdict {
       }
   }
 
+  // The player loses no word that could have stayed, unless they chose the new one's note.
+  spec is_free = not old sheet.is_chosen or every slot in old sheet.starts { slot is none }
+  claim every other: Sheet {
+    every start: Int {
+      if is_free
+          and result is :fits(word, _)
+          and is_rearranged(other, old sheet)
+          and other.has_room(word, start) {
+        every it: Word {
+          sheet.starts.count_of(it) == (old sheet.starts).count_of(it) + Int(it == word)
+        }
+      }
+    }
+  }
+
   claim if result is :fits(_, _) { not sheet.is_chosen }
 
   spec cursor = old sheet.cursor
@@ -79,6 +94,12 @@ pub fn enter(listed: [Word], edit sheet: Sheet, spelling: Str) -> Verdict {
 
   word = look_up(listed, spelling) else return :refused(why_unlisted(spelling))
   landing = Landing.of(sheet, word) else return :refused(:not_in_tune)
+  prove every slot in landing.sheet.starts {
+    if slot is some(kept) { sheet.starts.has(kept) }
+  } by {
+    if slot is some(kept) { prove landing.sheet.starts.count_of(kept) > 0 }
+  }
+
   sheet = landing.sheet
   _ = sheet.place(word, landing.start)
   :fits(word, landing.start)
@@ -96,8 +117,64 @@ pub fn accepts_any_covering(
   proved require every slot in sheet.starts { slot is none }
   claim result
 
-  for word in typed { _ = enter(listed, edit sheet, word.spelling) }
+  // `meant` has the words so far where the covering has them, and `to_come` has the rest.
+  whole = written_out(covering, sheet.tune)
+  var meant = Sheet(sheet.tune), to_come = copy whole.starts
+  prove every it: Word { to_come.count_of(it) == typed.count_of(it) } by {
+    permutation_count_of(typed, covering, it)
+  }
+
+  for turn, word in typed {
+    invariant meant.tune == whole.tune
+      and is_rearranged(meant, sheet)
+      and to_come.size == whole.starts.size
+    invariant not sheet.is_chosen or every slot in sheet.starts { slot is none }
+    invariant every it: Word { to_come.count_of(it) == typed[turn..].count_of(it) }
+    invariant every at, slot in whole.starts {
+      (meant.starts[at] == slot and to_come[at] is none)
+        or (meant.starts[at] is none and to_come[at] == slot)
+    }
+
+    prove to_come.count_of(word) > 0
+    start = to_come.find(copy word) else never
+    prove meant.has_room(word, start)
+    prove listed.has(word)
+    verdict = enter(listed, edit sheet, word.spelling)
+    prove verdict is :fits(entered, _) and entered == word
+    _ = meant.place(word, start)
+    to_come[start] = none
+  }
+
+  prove every slot in to_come { slot is none } by {
+    if slot is some(word) { prove to_come.count_of(word) > 0 }
+  }
+
+  prove meant.starts == whole.starts
+  proof same_total(whole.starts, sheet.starts, word => word.notes.size)
+  proof fills_from(whole, 0)
+  proof fills_from(sheet, 0)
   sheet.lyric() is not none
+}
+
+fn written_out(covering: [Word], tune: [Note]) -> Sheet {
+  proved require heard(covering) == tune and tune.size > 0
+  claim result.tune == tune and result.is_finished()
+  claim every word: Word { result.starts.count_of(word) == covering.count_of(word) }
+
+  var sheet = Sheet(tune), start = 0
+  for index, word in covering {
+    invariant sheet.tune == tune
+      and start == heard(covering[..index]).size
+      and sheet.is_filled_to(start)
+    invariant every it: Word { sheet.starts.count_of(it) == covering[..index].count_of(it) }
+
+    prove tune == heard(covering[..index]) + word.notes + heard(covering[index + 1..])
+    prove sheet.has_room(word, start)
+    _ = sheet.place(word, start)
+    start += word.notes.size
+  }
+
+  sheet
 }
 
 // Nothing calls this either. A player who clicks each word's first note before typing it may go

@@ -222,6 +222,10 @@ pub fn Sheet.place(edit self, word: Word, start: Int) -> Bool {
     }
   }
 
+  claim if (old self).has_room(word, start) {
+    @starts == (old @starts).with_item_at(start, some(word))
+  }
+
   // The player never loses a word that shares no note with the new one.
   claim every other, slot in old @starts {
     if slot is some(kept)
@@ -313,6 +317,32 @@ proof fn begins_with(sheet: Sheet, lyric: [Word], count: Int) {
     start = first_note(lyric, count - 1)
     prove sheet.starts[start..first_note(lyric, count)].filter_map(slot => slot)
       == [lyric[count - 1]]
+  }
+}
+
+// From a break on, the words have as many notes as the tune just when they leave none open.
+pub proof fn fills_from(sheet: Sheet, from: Int) {
+  require sheet.breaks_at(from)
+  decreases sheet.tune.size - from
+
+  spec total =
+    sheet.starts[from..].sum(slot => if slot is some(word) { word.notes.size } else { 0 })
+  claim total <= sheet.tune.size - from
+  claim (total == sheet.tune.size - from)
+    == every note in from..sheet.tune.size { has_word(sheet.starts, note) }
+
+  if from < sheet.tune.size {
+    next = max(end_of(sheet.starts, from), from + 1)
+    fills_from(sheet, next)
+    prove sheet.starts[from..]
+      == [sheet.starts[from]] + sheet.starts[from + 1..next] + sheet.starts[next..]
+    prove sheet.starts[from + 1..next].sum(slot => if slot is some(word) {
+      word.notes.size
+    } else {
+      0
+    }) == 0
+
+    prove has_word(sheet.starts, from) == (sheet.starts[from] is not none)
   }
 }
 
