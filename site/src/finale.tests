@@ -20,6 +20,15 @@ test "other words than the band's can make par" {
   expect tab.count(css("details")) == 0
 }
 
+test "the rest of a paste doesn't spoil a finished lyric" {
+  tab = open_tab("/?tune=1")
+  tab.paste("Your word", "lifeguard defrosted bacon bullfrog few")
+  tab.press("enter")
+  expect tab.texts(css(".karaoke")) == ["LIFEGUARD DEFROSTED BACON BULLFROG"]
+  expect tab.texts(css(".result strong")) == ["4 words, right on par."]
+  expect tab.count(css(".house.open")) == 1
+}
+
 test "a longer lyric is accepted, and a par one is there to see" {
   tab = finish_with(two_over)
   expect tab.texts(css(".result")) == ["6 words, 2 over par. The band loves it anyway."]
