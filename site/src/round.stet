@@ -54,6 +54,9 @@ pub fn Round.enter(edit self, spelling: Str) -> Verdict {
     }
   }
 
+  // No word can spoil a finished lyric.
+  claim if old @sheet.is_finished() { identical(self, old self) }
+
   entry.enter(@book.words, edit @sheet, spelling)
 }
 
