@@ -29,6 +29,14 @@ test "the rest of a paste doesn't spoil a finished lyric" {
   expect tab.count(css(".house.open")) == 1
 }
 
+test "words after the end of a lyric don't come back with the field" {
+  tab = open_tab("/?tune=1")
+  tab.paste("Your word", on_par + each("few ", "zzzb glad "))
+  tab.click("Erase LIFEGUARD")
+  expect tab.value("Your word") == ""
+  expect tab.texts(css(".remark")) == ["You can still make par."]
+}
+
 test "a longer lyric is accepted, and a par one is there to see" {
   tab = finish_with(two_over)
   expect tab.texts(css(".result")) == ["6 words, 2 over par. The band loves it anyway."]

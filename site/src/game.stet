@@ -81,12 +81,14 @@ pub fn set_typed(text: Str) {
   if text.ends_with(" ") { submit() }
 }
 
-// Leaves a refused word in the field to be corrected, along with any after it.
+// Leaves a refused word in the field to be corrected, along with any after it. Words after the one
+// that finishes the lyric are dropped.
 pub fn submit() {
   waiting = @spellings
   @typed = ""
   for index, spelling in waiting {
-    match @round.enter(spelling) {
+    verdict = @round.enter(spelling) else break
+    match verdict {
       :fits(word, start) => player.perform(:phrase, door.one_word(@tones, word, start))
       :refused(refusal) => {
         @typed = waiting[index..].join(" ")

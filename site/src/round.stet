@@ -44,12 +44,16 @@ pub fn Round.plan(self) -> Plan {
   plan_for(@book.words, @sheet)
 }
 
-pub fn Round.enter(edit self, spelling: Str) -> Verdict {
+// Gives none once the lyric is finished.
+pub fn Round.enter(edit self, spelling: Str) -> Verdict? {
+  claim (result is none) == old @sheet.is_finished()
   claim identical(self, Round { ..old self, sheet: @sheet })
   claim every word in @book.words {
     every start: Int {
-      if word.spelling == spelling and fits(word, @puzzle.notes, start) {
-        result is :fits(_, at) and @sheet.starts[at] == word
+      if word.spelling == spelling
+          and fits(word, @puzzle.notes, start)
+          and result is some(verdict) {
+        verdict is :fits(_, at) and @sheet.starts[at] == word
       }
     }
   }
@@ -57,6 +61,7 @@ pub fn Round.enter(edit self, spelling: Str) -> Verdict {
   // No word can spoil a finished lyric.
   claim if old @sheet.is_finished() { identical(self, old self) }
 
+  if @lyric() is not none { return none }
   entry.enter(@book.words, edit @sheet, spelling)
 }
 

@@ -16,7 +16,7 @@ test "a round goes on from its saved words" {
   var round = round_with([SavedWord { start: 4, spelling: "of" }])
   expect written(round.plan().lyric) == "face of a cry he"
   round.remove(4)
-  for _ in 0..2 { expect round.enter("face") is :fits(_, _) }
+  for _ in 0..2 { expect round.enter("face") is some(:fits(_, _)) }
   expect round.lyric().map(lyric => written(lyric)) == "face face"
 }
 
