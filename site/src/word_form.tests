@@ -53,6 +53,21 @@ test "pasted words go in until one is refused" {
   expect inked(tab) == "F Ew" and tab.value("Your word") == "zzzb glad"
 }
 
+test "a slip doesn't swallow the next word" {
+  tab = open_tab("/?tune=1")
+  tab.type("Your word", "lifegaurd defrosted ")
+  expect tab.value("Your word") == "lifegaurd defrosted " and inked(tab) == ""
+  expect tab.texts(css(".remark")) == ["LIFEGAURD isn’t in the band’s songbook."]
+
+  // On the way, the first word is LIFE, which is listed and in tune.
+  for _ in 0.." defrosted ".size { tab.press("left") }
+  for _ in 0.."gaurd".size { tab.press("backspace") }
+  for key in ["g", "u", "a", "r", "d"] { tab.press(key) }
+  expect tab.value("Your word") == "lifeguard defrosted " and inked(tab) == ""
+  tab.press("enter")
+  expect inked(tab) == "liF E Gu Ar D D E Frost E D" and tab.value("Your word") == ""
+}
+
 test "Backspace erases the last word, but only one while it's held" {
   tab = open_tab("/?tune=1")
   tab.type("Your word", "few glad ")
