@@ -1,4 +1,5 @@
 // Tune 1 is F E G A D D E F E D B A C B F G, from LIFEGUARD DEFROSTED BACON BULLFROG.
+import random
 import test_tabs { BrowserTab, css, open_tab }
 import ./audio/quiet { QuietSpeaker }
 import ./audio/speaker { Speaker }
@@ -66,6 +67,30 @@ test "a slip doesn't swallow the next word" {
   expect tab.value("Your word") == "lifeguard defrosted " and inked(tab) == ""
   tab.press("enter")
   expect inked(tab) == "liF E Gu Ar D D E Frost E D" and tab.value("Your word") == ""
+}
+
+test "each word that's typed or pasted is either on the sheet or still in the field, whole" {
+  set_time_limit(120s)
+  tab = open_tab("/?tune=1")
+  var rng = random.new(each(0..8)), sent = List<Text>()
+  slips: List<Text> = ["lifegaurd", "rhythm", "fan", "b4d"]
+  lyric: List<Text> = ["few", "glad", "defrosted", "bacon"]
+  for right in lyric {
+    spelling = if rng.below(3) == 0 { slips[rng.below(slips.size)] } else { right }
+    keys = spelling + " ".repeat(1 + rng.below(2))
+    if rng.below(2) == 0 {
+      tab.paste("Your word", keys)
+    } else {
+      for key in keys.chars {
+        tab.press(if key == ' ' { "space" } else { "{key}" })
+      }
+    }
+
+    sent.push(spelling)
+    sung = sent.find_where(it => slips.has(it)) else sent.size
+    expect tab.texts(css(".tally dd"))[1] == "{sung}"
+    expect tab.value("Your word") == sent[sung..].map(it => "{it} ").join("")
+  }
 }
 
 test "Backspace erases the last word, but only one while it's held" {
