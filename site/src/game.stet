@@ -70,28 +70,33 @@ fn save_sheet() {
   @saves.change(all => all.get_or_insert(key, Progress {}).words = words)
 }
 
-pub fn set_typed(text: Str) {
+// `inserted` is what has just been typed or pasted, wherever that was in the text.
+pub fn set_typed(text: Str, inserted: Str = "") {
   has_grown = text.size > @typed.size and text.starts_with(@typed)
+
+  // The space that stays after a refused word mustn't send it again while it's being corrected.
+  has_new_space = inserted.ends_with(" ") or not @typed.ends_with(" ")
   @typed = text
   @complaint = none
   if has_grown and text.lower_ascii().bytes.last() is some(letter) and letter is 'a'..='z' {
     player.blip(door.one_letter(@tones, @draft, letter))
   }
 
-  if text.ends_with(" ") { submit() }
+  if text.ends_with(" ") and has_new_space { submit() }
 }
 
 // Leaves a refused word in the field to be corrected, along with any after it. Words after the one
 // that finishes the lyric are dropped.
 pub fn submit() {
   waiting = @spellings
+  ending = if @typed.ends_with(" ") { " " } else { "" }
   @typed = ""
   for index, spelling in waiting {
     verdict = @round.enter(spelling) else break
     match verdict {
       :fits(word, start) => player.perform(:phrase, door.one_word(@tones, word, start))
       :refused(refusal) => {
-        @typed = waiting[index..].join(" ")
+        @typed = waiting[index..].join(" ") + ending
         @complaint = explain(refusal, @sheet, spelling)
         break
       }

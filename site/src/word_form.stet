@@ -1,4 +1,5 @@
 // The field where the player types, and the line that says how it's going.
+import browser
 import icons { Icon }
 import ./game
 import ./songbook_dialog { SongbookDialog }
@@ -43,7 +44,10 @@ pub view WordForm() {
       spellcheck="false"
       enterkeyhint="go"
       value={game.typed}
-      on.input={game.set_typed(value)}
+      on.input={game.set_typed(
+        value,
+        inserted: browser.event_of(event.handle)?.as<InputEvent>()?.data else "",
+      )}
       on.keydown={press(event)}
     />
     <button class="primary" disabled={game.typed.is_blank()}>"Sing it"</button>

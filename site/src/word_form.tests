@@ -69,6 +69,14 @@ test "a slip doesn't swallow the next word" {
   expect inked(tab) == "liF E Gu Ar D D E Frost E D" and tab.value("Your word") == ""
 }
 
+test "a word that's pasted over a slip, with its space, goes straight in" {
+  tab = open_tab("/?tune=1")
+  tab.type("Your word", "zzzb ")
+  tab.press("ctrl+a")
+  tab.paste("Your word", "few ")
+  expect inked(tab) == "F Ew" and tab.value("Your word") == ""
+}
+
 test "each word that's typed or pasted is either on the sheet or still in the field, whole" {
   set_time_limit(120s)
   tab = open_tab("/?tune=1")
