@@ -160,6 +160,15 @@ test "the songbook offers the words that fit at the cursor" {
   expect tab.count(css("dialog")) == 0 and tab.is_focused("Your word")
 }
 
+test "asking the songbook for more puts the focus on the first new word" {
+  tab = open_tab("/?tune=1")
+  tab.click("Songbook")
+  tab.press_in("and 114 more", "enter")
+  expect tab.is_focused("fishier")
+  tab.press("tab")
+  expect tab.is_focused("fishiest")
+}
+
 test "a hint is about the gap at the cursor" {
   tab = open_tab("/?tune=1")
   tab.type("Your word", "bacon ")
