@@ -1,4 +1,4 @@
-import test_tabs { css, open_tab, wait }
+import test_tabs { BrowserTab, css, open_tab, wait }
 import ./audio/quiet { QuietSpeaker }
 
 with test_tabs, Speaker = QuietSpeaker {}
@@ -74,4 +74,40 @@ test "notes in the upper octave are drawn at the top of the staff" {
   for (index, height) in [(2, "38"), (3, "23"), (4, "28")] {
     expect tab.attribute(css(".phrase:first-child .cell:nth-child({index}) .head"), "cy") == height
   }
+}
+
+type Screen = typing | songbook | finale
+
+fn open_at(screen: Screen, browser: Str) -> BrowserTab {
+  tab = open_tab("/?tune=1", browser: browser)
+  tab.paste("Your word", "few glad ")
+  match screen {
+    :typing => tab.paste("Your word", "do")
+    :songbook => tab.click("Songbook")
+    :finale => tab.paste("Your word", "defrosted bacon bullfrog ")
+  }
+
+  tab
+}
+
+test "whichever control the keyboard presses, something still has the focus" {
+  set_time_limit(240s)
+
+  // The first note stands for the rest, and so does the first word on each shelf.
+  (screen, controls) = each(
+    (Screen.typing, "button:not(.cell ~ .cell, .phrase ~ .phrase *)"),
+    (Screen.songbook, "dialog button:not(.small ~ .small)"),
+    (Screen.finale, ".finale button, summary"),
+  )
+  labels = open_at(screen, "first").texts(css(controls))
+  expect labels.size >= 6
+  var losing = List<Text>()
+  for index, label in labels {
+    tab = open_at(screen, "number {index}")
+    tab.press_in(css(controls, text: label), "enter")
+    if tab.count(css(":focus")) == 0 { losing.push(label) }
+    tab.close()
+  }
+
+  expect losing == []
 }
