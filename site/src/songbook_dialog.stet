@@ -40,8 +40,9 @@ view ShelfOfWords(shelf: Shelf, on.pick: Word) {
   <section>
     <h3>{spell_out(shelf.words[0].notes)}</h3>
     <div class="choices">
-      for word in shelf.words[..@shown] key word.spelling {
-        <button type="button" class="small" on.click={on.pick(word)}>{word.spelling}</button>
+      for index, word in shelf.words[..@shown] key word.spelling {
+        // "and N more" goes when it's pressed, so the word that takes its place takes the focus.
+        <button type="button" class="small" autofocus={index == words_shown_at_first} on.click={on.pick(word)}>{word.spelling}</button>
       }
       if @shown < shelf.words.size {
         <button type="button" class="link" on.click={@shows_all = true}>

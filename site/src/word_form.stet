@@ -34,7 +34,13 @@ pub view WordForm() {
     focus()
   }
 
-  <form on.submit={game.submit()} on.mount={focus()}>
+  <form
+    on.submit={
+      game.submit()
+      focus()
+    }
+    on.mount={focus()}
+  >
     <input
       id="word"
       aria-label="Your word"
@@ -44,10 +50,10 @@ pub view WordForm() {
       spellcheck="false"
       enterkeyhint="go"
       value={game.typed}
-      on.input={game.set_typed(
-        value,
-        inserted: browser.event_of(event.handle)?.as<InputEvent>()?.data else "",
-      )}
+      on.input={
+        input = browser.event_of(event.handle)?.as<InputEvent>()
+        game.set_typed(value, inserted: input?.data else "")
+      }
       on.keydown={press(event)}
     />
     <button class="primary" disabled={game.typed.is_blank()}>"Sing it"</button>
