@@ -51,6 +51,27 @@ test "each listen at the door, and each look in the songbook, counts as a hint" 
   expect tab.texts(css(".result strong")) == ["4 words, right on par, with 3 hints."]
 }
 
+fn result_in(tab: BrowserTab) -> Text { tab.texts(css(".result strong"))[0] }
+
+test "reading the answer stays in that tune's result and its challenge" {
+  tab = open_tab("/?tune=1")
+  tab.click("Hint")
+  tab.type("Your word", "few glad defrosted bacon bullfrog ")
+  expect result_in(tab) == "5 words, 1 over par, with 1 hint."
+  tab.click("Show a lyric that makes par")
+  expect result_in(tab) == "5 words, 1 over par, with 1 hint, answer seen."
+  tab.click("Start over")
+  tab.reload()
+  tab.type("Your word", on_par)
+  expect result_in(tab) == "4 words, right on par, with 1 hint, answer seen."
+  tab.click("Challenge a friend")
+  expect (tab.copied() else "").lines()[0]
+    == "Seven Letters Get Upstairs: 4 words, right on par, with 1 hint, answer seen."
+  tab.visit("/?tune=1&length=jingle")
+  tab.type("Your word", "gargled earwig ")
+  expect result_in(tab) == "2 words, right on par."
+}
+
 // This is disco, where a bar takes just over two seconds. The count is one, and each part is four.
 test "the band sings the player's own words, and the singer rests during the solo" {
   tab = finish_with(two_over)
