@@ -1,3 +1,4 @@
+import random
 import test_tabs { BrowserTab, css, open_tab, wait }
 import ./audio/quiet { QuietSpeaker }
 import ./audio/speaker { Speaker }
@@ -70,6 +71,35 @@ test "reading the answer stays in that tune's result and its challenge" {
   tab.visit("/?tune=1&length=jingle")
   tab.type("Your word", "gargled earwig ")
   expect result_in(tab) == "2 words, right on par."
+}
+
+type Move = show_or_hide | start_over | reload | other_tune | other_tab
+
+test "a result says that the answer was seen just when that tune's has ever been on the screen" {
+  set_time_limit(120s)
+  tunes = [
+    ("/?tune=1", two_over, "LIFEGUARD DEFROSTED BACON BULLFROG"),
+    ("/?tune=1&length=jingle", "go a go he do he a go ", "GARGLED EARWIG"),
+  ]
+  var rng = random.new(each(1, 2, 3)), seen = [false, false], current = 0
+  var tab = finish_with(two_over)
+  for _ in 0..14 {
+    match Move.all[rng.below(Move.all.size)] {
+      :show_or_hide => tab.click("Show a lyric that makes par")
+      :start_over => tab.click("Start over")
+      :reload => tab.reload()
+      :other_tune => {
+        current = 1 - current
+        tab.visit(tunes[current].0)
+      }
+      :other_tab => tab = open_tab(tunes[current].0)
+    }
+
+    (_, words, answer) = tunes[current]
+    if tab.count(css(".finale")) == 0 { tab.paste("Your word", words) }
+    if tab.is_visible(answer) { seen[current] = true }
+    expect result_in(tab).ends_with(" over par, answer seen.") == seen[current]
+  }
 }
 
 // This is disco, where a bar takes just over two seconds. The count is one, and each part is four.
