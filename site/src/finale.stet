@@ -41,7 +41,8 @@ pub view Finale(lyric: [Word]) {
       </button>
     </div>
     if over_par > 0 {
-      <details>
+      // This starts shut, so any toggle means that it's been open, even by a search of the page.
+      <details on.toggle={game.mark_answer_seen()}>
         <summary>"Show a lyric that makes par"</summary>
         <p>{game.puzzle.par_lyric.map(word => word.shouted()).join(" ")}</p>
       </details>
@@ -58,7 +59,8 @@ fn result(word_count: Int) -> Text {
     ", with {game.hint_count.with_noun("hint", "hints")}"
   }
 
-  "{word_count.with_noun("word", "words")}, {standing}{help}."
+  answer = if game.has_seen_answer { ", answer seen" } else { "" }
+  "{word_count.with_noun("word", "words")}, {standing}{help}{answer}."
 }
 
 // The friend gets the lyric only as it sounds through the door.

@@ -158,6 +158,7 @@ live plan = @round.plan()
 // The fewest words that the lyric can have, if those on the sheet stay.
 pub live best_finish = @plan.lyric.size
 pub live hint_count = @saved.hint_count()
+pub live has_seen_answer = @saved.has_seen_answer
 
 // A hint is about the first word of the gap at the cursor, or else of the next one.
 live hinted_gap = @plan.gaps.first_where(gap => @sheet.cursor < gap.end) else @plan.gaps.first()
@@ -182,4 +183,9 @@ pub fn listen_at_door() {
 pub fn count_peek() {
   key = @save_key
   @saves.change(all => all.get_or_insert(key, Progress {}).count_peek())
+}
+
+pub fn mark_answer_seen() {
+  key = @save_key
+  @saves.change(all => all.get_or_insert(key, Progress {}).has_seen_answer = true)
 }
