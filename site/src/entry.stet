@@ -166,7 +166,6 @@ fn written_out(covering: [Word], tune: [Note]) -> Sheet {
     invariant sheet.tune == tune
       and start == heard(covering[..index]).size
       and sheet.is_filled_to(start)
-    invariant every it: Word { sheet.starts.count_of(it) == covering[..index].count_of(it) }
 
     prove tune == heard(covering[..index]) + word.notes + heard(covering[index + 1..])
     prove sheet.has_room(word, start)

@@ -140,8 +140,6 @@ fn spare_slot(slots: [Sound?], homes: [Sound?], sound: Sound) -> Int {
   claim 0 <= result < slots.size and slots[result] == sound and homes[result] != sound
 
   for at, slot in slots {
-    invariant slots[..at].count_of(sound) <= homes[..at].count_of(sound)
-
     if slot == sound and homes[at] != sound { return at }
   }
 

@@ -135,7 +135,6 @@ fn Search.best_from(self, at: Int, waiting: List<Int>, edit known: Known) -> Tai
   }
 
   if at == @tune.size {
-    prove waiting.is_empty()
     return Tail { slots: List.filled(@tune.size, none), worth: 0 }
   }
 
@@ -155,7 +154,6 @@ fn Search.best_from(self, at: Int, waiting: List<Int>, edit known: Known) -> Tai
     best = tail
   }
 
-  prove @is_best(at, waiting, best)
   known[(at, copy waiting)] = best
   best
 }
@@ -177,7 +175,6 @@ fn Search.best_with_slot(self, at: Int, end: Int, waiting: List<Int>, edit known
 
   var rest = copy waiting
   if taker is some(position) { rest.remove(position) }
-  prove @is_rest(waiting, sound, rest)
   prove every other: List<Sound?> {
     if @is_rival(other, at, waiting) and @first_end(other, at, waiting) == end {
       @is_rival(other, end, rest)

@@ -9,7 +9,13 @@ SavedWord is Json
 
 // `listens` counts how often the player has listened at the door for each word, and `peeks` how
 // often they've opened the songbook. The answer is the lyric that makes par.
-pub data Progress { words: List<SavedWord> = [], listens: Map<Text, u32> = Map(), peeks: u32 = 0, has_seen_answer: Bool = false }
+pub data Progress {
+  words: List<SavedWord> = [],
+  listens: Map<Text, u32> = Map(),
+  peeks: u32 = 0,
+  has_seen_answer: Bool = false,
+}
+
 Progress is Json
 
 // Anyone can edit what's saved, so a count may be anywhere in its range. It stops at the top.

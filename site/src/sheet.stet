@@ -334,15 +334,11 @@ pub proof fn fills_from(sheet: Sheet, from: Int) {
   if from < sheet.tune.size {
     next = max(end_of(sheet.starts, from), from + 1)
     fills_from(sheet, next)
-    prove sheet.starts[from..]
-      == [sheet.starts[from]] + sheet.starts[from + 1..next] + sheet.starts[next..]
     prove sheet.starts[from + 1..next].sum(slot => if slot is some(word) {
       word.notes.size
     } else {
       0
     }) == 0
-
-    prove has_word(sheet.starts, from) == (sheet.starts[from] is not none)
   }
 }
 

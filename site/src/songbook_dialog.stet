@@ -42,7 +42,14 @@ view ShelfOfWords(shelf: Shelf, on.pick: Word) {
     <div class="choices">
       for index, word in shelf.words[..@shown] key word.spelling {
         // "and N more" goes when it's pressed, so the word that takes its place takes the focus.
-        <button type="button" class="small" autofocus={index == words_shown_at_first} on.click={on.pick(word)}>{word.spelling}</button>
+        <button
+          type="button"
+          class="small"
+          autofocus={index == words_shown_at_first}
+          on.click={on.pick(word)}
+        >
+          {word.spelling}
+        </button>
       }
       if @shown < shelf.words.size {
         <button type="button" class="link" on.click={@shows_all = true}>

@@ -140,7 +140,11 @@ test "a saved word that's unlisted or out of place is dropped" {
 test "a save from before answers were recorded still loads, unmarked" {
   tab = open_blank_tab()
   words = `[{"start":0,"spelling":"lifeguard"},{"start":5,"spelling":"defrosted"}]`
-  tab.store(:local, "progress", `{"single-1":{"words":` + words + `,"listens":{"bacon":1},"peeks":1}}`)
+  tab.store(
+    :local,
+    "progress",
+    `{"single-1":{"words":` + words + `,"listens":{"bacon":1},"peeks":1}}`,
+  )
   tab.visit("/?tune=1")
   tab.type("Your word", "bacon bullfrog ")
   expect tab.texts(css(".result strong")) == ["4 words, right on par, with 2 hints."]

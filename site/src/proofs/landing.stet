@@ -35,16 +35,9 @@ pub proof fn same_total(a: [Word?], b: [Word?], measure: fn(Word) -> Int) {
   claim a.sum(slot => if slot is some(word) { measure(word) } else { 0 })
     == b.sum(slot => if slot is some(word) { measure(word) } else { 0 })
 
-  if a.is_empty() {
-    prove every slot in b { slot is none } by {
-      if slot is some(word) { prove b.count_of(word) > 0 }
-    }
-  } else if a[0] is some(word) {
-    prove a == [a[0]] + a[1..]
-    prove b.count_of(word) > 0
+  if a.first() is some(some(word)) {
     if b.find(word) is some(at) { same_total(a[1..], b.with_item_at(at, none), measure) }
-  } else {
-    prove a == [a[0]] + a[1..]
+  } else if not a.is_empty() {
     same_total(a[1..], b, measure)
   }
 }
@@ -68,7 +61,6 @@ proof fn is_a_rival(sheet: Sheet, word: Word, wishes: Wishes, other: Sheet, star
   claim every sound: Sound { wishes.count_of(sound) == slots.count_of(sound) }
   claim kept_count(sheet, other, 0) + bonus(sheet, start, 0) <= worth_of(slots, wishes, 0)
 
-  prove other.starts[start] is none
   prove every sound: Sound { wishes.count_of(sound) == slots.count_of(sound) } by {
     same_total(other.starts, sheet.starts, it => Int(it.notes == sound))
     counts_sound(other.starts, sound)
@@ -116,10 +108,7 @@ proof fn is_worth_at_most(
   claim worth_of(slots, wishes, from)
     <= kept_count(sheet, landing.sheet, from) + bonus(sheet, landing.start, from)
 
-  if from < sheet.tune.size {
-    prove range_list(from, sheet.tune.size) == [from] + range_list(from + 1, sheet.tune.size)
-    is_worth_at_most(sheet, wishes, slots, landing, from + 1)
-  }
+  if from < sheet.tune.size { is_worth_at_most(sheet, wishes, slots, landing, from + 1) }
 }
 
 spec fn stays(sheet: Sheet, slots: [Sound?], start: Int, at: Int) -> Bool {

@@ -67,14 +67,6 @@ proof fn needs_all(search: Search, everyone: [Int]) {
   claim every sound: Sound {
     search.needed(everyone, sound) == search.sounds.count_of(sound)
   }
-
-  prove every sound: Sound {
-    search.needed(everyone, sound) == search.sounds.count_of(sound)
-  } by {
-    prove every done in 0..=everyone.size {
-      search.needed(everyone[..done], sound) == search.sounds[..done].count_of(sound)
-    }
-  }
 }
 
 proof fn is_too_late(search: Search, at: Int, waiting: [Int], late: Int) {
@@ -82,12 +74,10 @@ proof fn is_too_late(search: Search, at: Int, waiting: [Int], late: Int) {
   claim every other: List<Sound?> { not search.has_room(other, at, waiting) }
 
   sound = search.sounds[late]
-  prove search.needed(waiting, sound) > 0
   prove every other: List<Sound?> {
     if is_layout(other, search.tune) and 0 <= at <= other.size { other[at..].count_of(sound) == 0 }
   } by {
     prove every note in at..other.size { other[note] != sound }
-    prove not other[at..].has(sound)
   }
 }
 
@@ -98,9 +88,6 @@ proof fn passes_slot(slots: [Sound?], wishes: Wishes, at: Int, end: Int) {
   claim every sound: Sound {
     slots[at..].count_of(sound) == Int(slots[at] == sound) + slots[end..].count_of(sound)
   }
-
-  prove slots[at..] == [slots[at]] + slots[at + 1..]
-  prove range_list(at, slots.size) == [at] + range_list(at + 1, slots.size)
 
   if at + 1 < end { passes_slot(slots, wishes, at + 1, end) }
 }
@@ -132,11 +119,4 @@ proof fn adds_slot(
     == search.wishes.worth(at, search.tune[at..end]) + worth_of(slots, search.wishes, end)
 
   passes_slot(added, search.wishes, at, end)
-  prove added[end..] == slots[end..]
-  prove is_layout(added, search.tune)
-  sum_same(
-    range_list(end, slots.size),
-    note => worth_at(added, search.wishes, note),
-    note => worth_at(slots, search.wishes, note),
-  )
 }
