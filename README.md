@@ -12,6 +12,7 @@ It's written in Stet, whose pages are experimental. It has only been tried in Ch
 ## How to play
 
 - Type a word, and press Enter or Space. Earlier words move to make room for it, if they can. Click a note to move the cursor. In an empty field, the arrows move it and Backspace erases the word at or before it.
+- A refused word stays in the field to be corrected, along with any after it. Words after the one that finishes the lyric are dropped.
 - **Hint** gives the shape of the best word to start the gap with, such as `D·AG··`, and then its letters one by one. **Songbook** lists the words that fit at the cursor. Each use of either is counted in your result.
 - There's a tune for each day, by your own calendar, and new ones of 8, 16 or 32 notes. The bare address `/` opens today's. Each has an address of its own too, such as `/?tune=20270108` for that day's, and the browser keeps your words for each.
 - When you've finished, you can save the song as a WAV file, or copy a challenge for a friend.
@@ -30,6 +31,7 @@ Ties in the second rule are settled from the left. At the first note where two a
 ## Limits
 
 - Erasing has no Undo. Start over, Erase and Backspace act at once, and are saved. Backspace takes the word at or before the cursor, which may not be the last one typed.
+- Hints and "the best you can do" leave the words where they are. A later word that moves them may do better: on Single no. 1, with FEW on note 8 and GLAD on note 3, the line says 7 words, and it can be finished in 5.
 - An earlier day is reached by its address. After midnight, the bare address opens the new day's tune, and yesterday's words are kept.
 - A damaged save starts afresh. If one tune's entry can't be read, every tune starts again, with no notice. The old text is kept in the browser under `progress.unread`.
 
@@ -44,19 +46,24 @@ These are proved, for any list of words. The proofs say that an answer is right,
 | While the door is shut, the music that's written for the tune has each of its notes, in order. That for an accepted word has the word's notes, and a thump for each other letter. | audio/door.stet |
 | Every melody that's written can be covered by listed words. | puzzle.stet |
 | The par lyric covers the melody, and no covering by listed words is shorter. | covering.stet, puzzle.stet |
-| A word is accepted if, and only if, it's listed and its notes come in a row in the tune. A refused word leaves the sheet as it was. | entry.stet |
-| An accepted word goes at the cursor if it fits there, and otherwise where it replaces the fewest words, which is where the preview has it. It replaces only words that share a note with it. Erasing takes just the word under one note. | entry.stet, sheet.stet, preview.stet |
-| Typing any covering from first word to last finishes the lyric, if the sheet is empty and the cursor is on the first note. | entry.stet |
-| Typing it in any other order gives just that lyric, if each word's first note is clicked before it's typed. | entry.stet |
+| A word is accepted if, and only if, it's listed, its notes come in a row in the tune, and the lyric isn't finished yet. Any other leaves the sheet as it was. | entry.stet, round.stet |
+| An accepted word is placed by the three rules above, apart from how ties are settled. So room is made whenever any arrangement has it, at the cursor if one has it there, and with the fewest moves. A word replaces only those that share a note with it. Erasing takes just the word under one note. | landing.stet, entry.stet, sheet.stet |
+| Making room never adds, drops or changes a word, and every word still sits under its own notes. | landing.stet, sheet.stet |
+| The preview has the place that the word will take, and just the words that will move, in their order on the sheet. | preview.stet, landing.stet |
+| From an empty sheet, the words of any covering finish the lyric in whatever order they're typed, wherever the cursor starts, so long as the player doesn't move it between words. | entry.stet |
+| Whatever was on the sheet, a covering's words in any order give just that lyric, if each word's first note is clicked before it's typed. The page stops taking them if the lyric is finished on the way. | entry.stet |
 | Words on the sheet never overlap. The lyric is finished just when every note has a word, and then it sounds exactly the tune. | sheet.stet |
 | The sheet only ever has listed words, however they were typed or loaded. So a finished lyric is never under par. | round.stet |
-| "The best you can do" is the size of a lyric that keeps the player's words, and no way to finish with them is shorter. Each gap's words are the fewest that cover it. | hints.stet |
+| "The best you can do" is the size of a lyric that keeps the player's words where they are, and no way to finish with them there is shorter. Each gap's words are the fewest that cover it. | hints.stet |
 | The songbook offers every listed word that fits at a note, and no others. | hints.stet |
 | The words that are saved from a sheet load as they were. No list of saved words can crash the loading, and no saved count can overflow as it's added to. | progress.stet |
 
 The proofs stop short of the page and the sound. These are only tested:
 
 - that each key and button makes the right call, through game.stet and round.stet, and all that the page shows. game.tests plays eight tunes against a plain model, and reads back the words, par, the door, the hints and "You can still make par" after each move;
+- how ties in placing a word are settled. landing.tests plays small sheets against a model that tries every arrangement;
+- that typing doesn't lag. test/typing.mjs times each key in the built site, on three crowded epics that were picked to be slow;
+- which presses choose a note, what stays in the field, where the focus goes, and ", answer seen";
 - that the built-in list lets the band finish writing any tune, and has a word for each note alone, so that a hint can fill any gap. The page would panic if either were false;
 - that a seed's tune doesn't change, which is checked for 300 of them;
 - which tune is today's, and that Back and Forward find the same tunes on a later day;
@@ -74,6 +81,6 @@ The proofs stop short of the page and the sound. These are only tested:
 
 ## The code
 
-It's all in site/src. The rules are in the files above, and round.stet ties them into the one value that the page plays on. The state is in game.stet, tunes.stet and player.stet, and the views start at app.stet. scene/ draws the house and the band. audio/ turns a lyric into samples with plain functions, and only its speaker.stet touches the browser.
+It's all in site/src. The rules are in the files above, and round.stet ties them into the one value that the page plays on. layout.stet is the search that makes room, and proofs/ has the lemmas about it. The state is in game.stet, tunes.stet and player.stet, and the views start at app.stet. scene/ draws the house and the band. audio/ turns a lyric into samples with plain functions, and only its speaker.stet touches the browser.
 
 Of Stet's parts, the page uses the look, icons, dialog and toasts. It leaves out combobox, since suggesting words as you type would solve the puzzle, and tabs, since the buttons at the top make new tunes and don't switch between panels.
