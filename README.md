@@ -14,7 +14,7 @@ It's written in Stet, whose pages are experimental. It has only been tried in Ch
 - Type a word, and press Enter or Space. Earlier words move to make room for it, if they can. Click a note to move the cursor. In an empty field, the arrows move it and Backspace erases the word at or before it.
 - A refused word stays in the field to be corrected, along with any after it. Words after the one that finishes the lyric are dropped.
 - **Hint** gives the shape of the best word to start the gap with, such as `D·AG··`, and then its letters one by one. **Songbook** lists the words that fit at the cursor. Each use of either is counted in your result.
-- There's a tune for each day, by your own calendar, and new ones of 8, 16 or 32 notes. The bare address `/` opens today's. Each has an address of its own too, such as `/?tune=20270108` for that day's, and the browser keeps your words for each.
+- There's a tune for each day, by your own calendar, and new ones of 8, 16 or 32 notes. The bare address `/` opens today's. Each has an address of its own too, such as `/?tune=20270108` for that day's, and the browser keeps your words for each. A single whose number is a real date, in eight digits, is that day's tune. Unless it's today's, its title is its date.
 - When you've finished, you can save the song as a WAV file, or copy a challenge for a friend.
 - If you finish over par, you can look at a lyric that makes par. From then on, that tune's result ends ", answer seen", even after Start over.
 
@@ -28,12 +28,37 @@ An accepted word is placed by the first of these that applies. The preview shows
 
 Ties in the second rule are settled from the left. At the first note where two arrangements differ in their words of two or more notes, the one that begins the longer word there wins. Then the new word, followed by those that move in their order on the sheet, each takes the first place that's left for its notes.
 
+## Your best
+
+A *finish* is the moment that a typed or picked word completes the lyric. Each tune keeps its best: the lyric, with the count of hints and "answer seen" as they stood at that moment. A later finish replaces it only by having fewer words, and one with the answer seen never replaces one without.
+
+Whenever the sheet isn't that lyric, the page shows your best, and **Bring it back** puts it on the sheet and opens the door. That isn't a finish, and nor is a reload. The result line and the challenge are about the sheet, with the tune's hints and mark as they are now.
+
+## The gig book
+
+Looking at it is no hint.
+
+- **The streak** is the run of days that ends today, or yesterday if today doesn't count yet. A day counts if its tune was finished on that very day, by your calendar at that moment, however well. Catching up, or playing ahead by address, doesn't count. The longest run is shown too.
+- **The calendar** pages back from this month, and its weeks begin on Monday. A day is marked "par" if its best is on par with the answer unseen, "finished" if it has any other best, and else "begun" if its sheet has words. Press a day to open its tune. Days after today have no mark, and can't be pressed.
+- **The list** has every other tune that has a best or any words, with its best or else the notes that are left. The one whose words changed last comes first. Those from older saves come last: jingles, then singles, then epics, each from the lowest number up.
+
+These must always hold:
+
+- Nothing that's played afterwards, in this tab or another, makes a tune's best worse or loses it.
+- Every best that's shown covers its tune with listed words, and is measured against the true par, whatever the save holds.
+- The streaks count exactly the days whose tune was finished on that day.
+
+## Saves
+
+- In a save from before the gig book, a finished sheet is that tune's best, with the hints and mark that it has. It doesn't count for a streak.
+- An entry that can't be read costs only its own tune, which starts afresh with no notice.
+- A saved best that isn't a covering is dropped. If the sheet is finished, that takes its place. The day still counts for a streak if it did before.
+
 ## Limits
 
 - Erasing has no Undo. Start over, Erase and Backspace act at once, and are saved. Backspace takes the word at or before the cursor, which may not be the last one typed.
 - Hints and "the best you can do" leave the words where they are. A later word that moves them may do better: on Single no. 1, with FEW on note 8 and GLAD on note 3, the line says 7 words, and it can be finished in 5.
-- An earlier day is reached by its address. After midnight, the bare address opens the new day's tune, and yesterday's words are kept.
-- A damaged save starts afresh. If one tune's entry can't be read, every tune starts again, with no notice. The old text is kept in the browser under `progress.unread`.
+- After midnight, the bare address opens the new day's tune, and yesterday's words are kept.
 
 ## The rules
 
