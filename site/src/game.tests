@@ -79,7 +79,7 @@ fn Model.expect_shown(self, tab: BrowserTab) {
       == if best == par {
         "You can still make par."
       } else {
-        "If you keep these, the best you can do is {best} words. That still opens the door."
+        "If you keep these where they are, the best you can do is {best} words. That still opens the door."
       }
   }
 }

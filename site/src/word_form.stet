@@ -103,7 +103,7 @@ fn advice() -> Text {
   } else if game.best_finish == game.puzzle.par() {
     "You can still make par."
   } else {
-    "If you keep these, the best you can do is {game.best_finish} words. That still opens the door."
+    "If you keep these where they are, the best you can do is {game.best_finish} words. That still opens the door."
   }
 }
 

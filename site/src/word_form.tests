@@ -146,6 +146,14 @@ test "the page says whether par is still in reach" {
   expect tab.has_text(css(".remark"), "the best you can do is 6 words.")
 }
 
+test "the best you can do is with the words where they are" {
+  tab = open_tab("/?tune=1")
+  tab.click("Note 8, F")
+  tab.type("Your word", "few glad ")
+  expect tab.texts(css(".remark"))[0]
+    == "If you keep these where they are, the best you can do is 7 words. That still opens the door."
+}
+
 test "the songbook offers the words that fit at the cursor" {
   tab = open_tab("/?tune=1")
   tab.type("Your word", "half")
