@@ -25,10 +25,11 @@ task follow_address {
   @current = in_address()
 }
 
-// One long sleep until midnight would miss a change of time zone, or a laptop's own sleep.
+// One long sleep until midnight would miss a change of time zone, or a laptop's own sleep. So this
+// wakes as each minute begins.
 task follow_calendar {
   loop {
-    await sleep(1m)
+    await sleep(1m - Duration.from_ms(Clock.now().ms().floor_mod(1m.ms())))
     @today = of_today()
   }
 }

@@ -39,19 +39,28 @@ test "a tune stops being today's at midnight, and stays on the page" {
   wait(14h + 59m)
   expect tab.texts(css("h2")) == ["Today’s tune"]
   wait(2m)
-  expect tab.texts(css("h2")) == ["Single no. 20270301"]
+  expect tab.texts(css("h2")) == ["1 March 2027"]
   expect letters(tab) == "BEDBGBEADEDBABED"
+}
+
+test "the title changes at midnight itself, whenever the page was opened" {
+  tab = open_blank_tab()
+  wait(14h + 59m + 50s)
+  tab.visit("/")
+  expect tab.texts(css("h2")) == ["Today’s tune"]
+  wait(11s)
+  expect tab.texts(css("h2")) == ["1 March 2027"]
 }
 
 type Move = new_tune | today | back | forward | wait_half_a_day
 
-// A tune that the player has opened, with its number and the notes that it had then.
+// A tune that the player has opened, with its title and the notes that it had then.
 data Visit { name: Text, letters: Text }
 
 test "as days go by, Back and Forward find the same tunes, and only the day's own is today's" {
   set_time_limit(120s)
   tab = open_tab("/")
-  var rng = random.new(each(1, 2, 3)), hour = 9, todays_name = "Single no. 20270301"
+  var rng = random.new(each(1, 2, 3)), hour = 9, todays_name = "1 March 2027"
   var history: List<Visit> = [Visit { name: todays_name, letters: letters(tab) }], place = 0
   for _ in 0..30 {
     var opened: Text? = none
@@ -75,7 +84,7 @@ test "as days go by, Back and Forward find the same tunes, and only the day's ow
       else => {
         wait(12h)
         hour += 12
-        todays_name = "Single no. {20270301 + hour / 24}"
+        todays_name = "{1 + hour / 24} March 2027"
       }
     }
 
