@@ -1,6 +1,5 @@
 // The tune that's being played, and what the player has done with it.
 import router
-import storage
 import ./audio/arrangement { Style, arrange }
 import ./audio/door
 import ./hints { muffled }
@@ -9,16 +8,16 @@ import ./player
 import ./preview { Preview, explain, forecast }
 import ./progress { Progress, saved_words }
 import ./round { Round }
+import ./saves { saved_tunes }
 import ./songbook { Songbook }
 import ./tunes
 import ./words { Word }
 
-live saves = storage.slot("progress", Map<Text, Progress>(), on.outside_change: catch_up())
+live saves = saved_tunes(on.outside_change: catch_up())
 
 // This follows `tunes.current`, and changes along with the round, so the two always agree.
 pub var id = tunes.current
-live save_key = "{@id.length.name}-{@id.seed}"
-live saved = @saves.value.get(@save_key) else Progress {}
+live saved = @saves.get(@id)
 var round = Round(Frozen.of(Songbook.built_in()), @id, @saved)
 pub live book = @round.book
 pub live puzzle = @round.puzzle
@@ -66,8 +65,8 @@ fn catch_up() {
 }
 
 fn save_sheet() {
-  (key, words) = (@save_key, saved_words(@sheet))
-  @saves.change(all => all.get_or_insert(key, Progress {}).words = words)
+  words = saved_words(@sheet)
+  @saves.change(@id, progress => progress.words = words)
 }
 
 // `inserted` is what has just been typed or pasted, wherever that was in the text.
@@ -176,16 +175,14 @@ fn overheard() -> Text? {
 pub fn listen_at_door() {
   gap = @hinted_gap else return
   move_to(gap.start)
-  (key, spelling) = (@save_key, gap.best[0].spelling)
-  @saves.change(all => all.get_or_insert(key, Progress {}).count_listen(spelling))
+  spelling = gap.best[0].spelling
+  @saves.change(@id, progress => progress.count_listen(spelling))
 }
 
 pub fn count_peek() {
-  key = @save_key
-  @saves.change(all => all.get_or_insert(key, Progress {}).count_peek())
+  @saves.change(@id, progress => progress.count_peek())
 }
 
 pub fn mark_answer_seen() {
-  key = @save_key
-  @saves.change(all => all.get_or_insert(key, Progress {}).has_seen_answer = true)
+  @saves.change(@id, progress => progress.has_seen_answer = true)
 }

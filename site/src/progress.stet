@@ -16,7 +16,7 @@ pub data Progress {
   has_seen_answer: Bool = false,
 }
 
-Progress is Json
+Progress is Json { is_saved = true }
 
 // Anyone can edit what's saved, so a count may be anywhere in its range. It stops at the top.
 pub fn Progress.count_peek(edit self) {

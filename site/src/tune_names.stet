@@ -1,4 +1,4 @@
-// How a tune is known in an address and on the page. A day's tune has its date for a seed.
+// How a tune is known in an address, in a save and on the page. A day's tune has its date for a seed.
 import time { Date, YearMonth, month_names }
 import ./puzzle { Length, Seed, TuneId }
 
@@ -28,6 +28,8 @@ pub fn parse(seed: Str, length: Str?) -> TuneId? {
 }
 
 pub fn address(id: TuneId) -> Href { "/?tune={id.seed}&length={id.length.name}" }
+
+pub fn save_key(id: TuneId) -> Text { "{id.length.name}-{id.seed}" }
 
 pub fn title(id: TuneId) -> Text {
   day = day_of(id) else return "{id.length.label} no. {id.seed}"

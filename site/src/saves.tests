@@ -1,0 +1,67 @@
+import test_tabs { BrowserTab, css, open_blank_tab, open_tab }
+import ./audio/quiet { QuietSpeaker }
+import ./audio/speaker { Speaker }
+
+with test_tabs, Speaker = QuietSpeaker {}
+
+const jingle = "/?tune=1&length=jingle"
+const few = `{"words":[{"start":0,"spelling":"few"}]}`
+const notice = "Your changes couldn't be saved on this device."
+
+fn inked_at(tab: BrowserTab, address: Str) -> Text {
+  tab.visit(address)
+  tab.texts(css(".inked")).join("").upper_ascii()
+}
+
+test "an entry that can't be read costs only its own tune, and its text is kept" {
+  damaged = each(`{"words":[`, `{"words":7}`)
+  tab = open_tab("/?tune=1")
+  tab.type("Your word", "few ")
+  tab.store(:local, "progress/jingle-1", damaged)
+  expect inked_at(tab, jingle) == ""
+  tab.type("Your word", "gargled ")
+  expect inked_at(tab, "/?tune=1") == "FEW" and inked_at(tab, jingle) == "GARGLED"
+  expect tab.stored(:local, "progress.unread/jingle-1") == damaged
+}
+
+test "an older save's other tunes outlast a damaged entry, and its own is played on from there" {
+  tab = open_blank_tab()
+  tab.store(:local, "progress", `{"jingle-1":{"words":[,"single-1":` + few + "}")
+  expect inked_at(tab, jingle) == ""
+  tab.type("Your word", "gargled ")
+  expect inked_at(tab, "/?tune=1") == "FEW"
+  tab.type("Your word", "glad ")
+  expect inked_at(tab, "/?tune=1") == "FEWGLAD" and inked_at(tab, jingle) == "GARGLED"
+}
+
+test "a tab that has the older page can't overwrite what has been played since" {
+  tab = open_tab("/?tune=1")
+  tab.type("Your word", "lifeguard ")
+  tab.store(:local, "progress", `{"single-1":` + few + "}")
+  expect inked_at(tab, "/?tune=1") == "LIFEGUARD"
+}
+
+test "a tab that missed another's save adds to it" {
+  tab = open_tab("/?tune=1")
+  tab.store(:local, "progress/single-1", `{"peeks":2}`, is_heard: false)
+  tab.type("Your word", "lifeguard defrosted bacon bullfrog ")
+  expect tab.texts(css(".result strong")) == ["4 words, right on par, with 2 hints."]
+}
+
+test "an entry that another tab removes is gone from the sheet" {
+  tab = open_tab("/?tune=1")
+  tab.type("Your word", "few ")
+  tab.store(:local, "progress/single-1", none)
+  expect tab.count(css(".inked")) == 0
+}
+
+test "full storage gets one notice, and what was missed is saved once there's room" {
+  tab = open_tab("/?tune=1")
+  tab.set_storage_full(true)
+  tab.type("Your word", "few glad ")
+  expect tab.count(css(".toast"), showing: notice) == 1
+  tab.click("Today")
+  tab.set_storage_full(false)
+  tab.type("Your word", "bed ")
+  expect inked_at(tab, "/?tune=1") == "FEWGLAD" and inked_at(tab, "/") == "BED"
+}
