@@ -1,6 +1,7 @@
 import icons { Icon }
 import widgets/toasts { ToastList }
 import ./audio/speaker { BrowserSpeaker, Speaker }
+import ./best_line { BestLine }
 import ./finale { Finale }
 import ./game
 import ./player
@@ -54,6 +55,7 @@ view Page() {
         } else {
           <WordForm key={game.id}/>
         }
+        <BestLine/>
       </section>
     </main>
     <ToastList/>

@@ -15,10 +15,10 @@ import ./words { Word }
 pub view Finale(lyric: [Word]) {
   over_par = lyric.size - game.puzzle.par()
 
-  <div class="finale" role="group" aria-label="Your song" tabindex="-1" autofocus>
+  <div id="finale" class="finale" role="group" aria-label="Your song" tabindex="-1" autofocus>
     <Karaoke/>
     <p class="result" role="status">
-      <strong>{result(lyric.size)}</strong>
+      <strong>{game.result(lyric)}</strong>
       if over_par == 0 { " The songbook has no shorter way." } else { " The band loves it anyway." }
     </p>
     <div class="buttons">
@@ -50,23 +50,10 @@ pub view Finale(lyric: [Word]) {
   </div>
 }
 
-fn result(word_count: Int) -> Text {
-  over_par = word_count - game.puzzle.par()
-  standing = if over_par == 0 { "right on par" } else { "{over_par} over par" }
-  help = if game.hint_count == 0 {
-    ""
-  } else {
-    ", with {game.hint_count.with_noun("hint", "hints")}"
-  }
-
-  answer = if game.has_seen_answer { ", answer seen" } else { "" }
-  "{word_count.with_noun("word", "words")}, {standing}{help}{answer}."
-}
-
 // The friend gets the lyric only as it sounds through the door.
 fn copy_challenge(lyric: [Word]) {
   lines: List<Text> = [
-    "Seven Letters Get Upstairs: {result(lyric.size)}",
+    "Seven Letters Get Upstairs: {game.result(lyric)}",
     lyric.map(word => muffled(word)).join(" "),
     "{window.origin}{tune_names.address(game.id)}",
   ]

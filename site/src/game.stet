@@ -2,6 +2,7 @@
 import router
 import ./audio/arrangement { Style, arrange }
 import ./audio/door
+import ./deeds { Deed }
 import ./hints { muffled }
 import ./melody { tones_for }
 import ./player
@@ -25,6 +26,7 @@ pub live tones = tones_for(@puzzle.notes, @id.seed)
 pub live style = Style.for_seed(@id.seed)
 pub live sheet = @round.sheet
 pub live lyric = @round.lyric()
+pub live best = @round.best(@saved)
 
 // What's in the field, and why it was last refused.
 pub var typed = ""
@@ -64,10 +66,7 @@ fn catch_up() {
   player.stop()
 }
 
-fn save_sheet() {
-  words = saved_words(@sheet)
-  @saves.change(@id, progress => progress.words = words)
-}
+fn record(deed: Deed) { @saves.record(@id, @round, deed) }
 
 // `inserted` is what has just been typed or pasted, wherever that was in the text.
 pub fn set_typed(text: Str, inserted: Str = "") {
@@ -87,6 +86,7 @@ pub fn set_typed(text: Str, inserted: Str = "") {
 // Leaves a refused word in the field to be corrected, along with any after it. Words after the one
 // that finishes the lyric are dropped.
 pub fn submit() {
+  if @lyric is not none { return }
   waiting = @spellings
   ending = if @typed.ends_with(" ") { " " } else { "" }
   @typed = ""
@@ -102,8 +102,16 @@ pub fn submit() {
     }
   }
 
-  save_sheet()
-  if @lyric is not none { open_door() }
+  if @lyric is none { return record(:wrote) }
+  record(:finished)
+  open_door()
+}
+
+pub fn bring_back_best() {
+  @round.bring_back(@saved)
+  set_typed("")
+  record(:wrote)
+  open_door()
 }
 
 // The finale takes the focus as it's drawn, which may scroll the door out of sight.
@@ -141,14 +149,14 @@ pub fn erase() {
   note = @erasable else return
   @round.remove(note)
   @complaint = none
-  save_sheet()
+  record(:wrote)
   player.stop()
 }
 
 pub fn start_over() {
   @round.load(Progress {})
   set_typed("")
-  save_sheet()
+  record(:wrote)
   player.stop()
 }
 
@@ -156,8 +164,8 @@ live plan = @round.plan()
 
 // The fewest words that the lyric can have, if those on the sheet stay.
 pub live best_finish = @plan.lyric.size
-pub live hint_count = @saved.hint_count()
-pub live has_seen_answer = @saved.has_seen_answer
+
+pub fn result(words: [Word]) -> Text { @saved.finish_with(words).describe(@puzzle.par()) }
 
 // A hint is about the first word of the gap at the cursor, or else of the next one.
 live hinted_gap = @plan.gaps.first_where(gap => @sheet.cursor < gap.end) else @plan.gaps.first()
@@ -175,14 +183,9 @@ fn overheard() -> Text? {
 pub fn listen_at_door() {
   gap = @hinted_gap else return
   move_to(gap.start)
-  spelling = gap.best[0].spelling
-  @saves.change(@id, progress => progress.count_listen(spelling))
+  record(:listened(gap.best[0].spelling))
 }
 
-pub fn count_peek() {
-  @saves.change(@id, progress => progress.count_peek())
-}
+pub fn count_peek() { record(:peeked) }
 
-pub fn mark_answer_seen() {
-  @saves.change(@id, progress => progress.has_seen_answer = true)
-}
+pub fn mark_answer_seen() { record(:saw_answer) }

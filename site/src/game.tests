@@ -63,7 +63,7 @@ fn Model.click(self, tab: BrowserTab, note: Int) {
 }
 
 fn Model.expect_shown(self, tab: BrowserTab) {
-  (count, par, best) = (@placed.size, @fewest([]), @fewest(@placed))
+  (count, par, reach) = (@placed.size, @fewest([]), @fewest(@placed))
   expect tab.texts(css(".tally dd")) == ["{@open_count()}", "{count}", "{par}"]
   expect tab.texts(css(".inked")).join("").upper_ascii() == @placed.map(it => it.spelling).join("")
   for word in @placed {
@@ -76,10 +76,10 @@ fn Model.expect_shown(self, tab: BrowserTab) {
     expect tab.texts(css(".result strong"))[0].starts_with("{count} words, {standing}")
   } else if count > 0 {
     expect tab.texts(css(".remark"))[0]
-      == if best == par {
+      == if reach == par {
         "You can still make par."
       } else {
-        "If you keep these where they are, the best you can do is {best} words. That still opens the door."
+        "If you keep these where they are, the best you can do is {reach} words. That still opens the door."
       }
   }
 }

@@ -1,6 +1,8 @@
 // What's saved of the player's work on one tune.
 import json { Json }
+import ./covering { is_covering }
 import ./entry { look_up }
+import ./finish { Finish, SavedFinish }
 import ./sheet { Sheet }
 import ./words { Note, Word }
 
@@ -14,6 +16,7 @@ pub data Progress {
   listens: Map<Text, u32> = Map(),
   peeks: u32 = 0,
   has_seen_answer: Bool = false,
+  best: SavedFinish? = none,
 }
 
 Progress is Json { is_saved = true }
@@ -89,4 +92,18 @@ pub fn Progress.sheet(self, listed: [Word], tune: [Note]) -> Sheet {
   }
 
   sheet
+}
+
+// The lyric, with the hints and the mark as they now stand.
+pub fn Progress.finish_with(self, lyric: [Word]) -> Finish {
+  Finish { lyric, hint_count: @hint_count(), has_seen_answer: @has_seen_answer }
+}
+
+// A finished sheet stands in for a best that's missing, as in an older save, or that's been spoiled.
+pub fn Progress.checked_best(self, listed: [Word], tune: [Note]) -> Finish? {
+  require not tune.is_empty()
+  claim if result is some(best) { is_covering(best.lyric, listed, tune) }
+
+  if @best is some(saved) and saved.checked(listed, tune) is some(best) { return best }
+  @finish_with(try @sheet(listed, tune).lyric())
 }

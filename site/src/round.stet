@@ -1,11 +1,12 @@
 // One tune, its par and the player's sheet. The page keeps them in one value, so that the rules
 // that tie them to the songbook hold whatever a handler does.
-import ./covering { fits, is_covering }
+import ./covering { first_note, fits, is_covering }
 import ./entry { Verdict }
+import ./finish { Finish }
 import ./hints { Plan, plan_for }
 import ./progress { Progress }
 import ./puzzle { Puzzle, TuneId, compose }
-import ./sheet { Sheet }
+import ./sheet { Sheet, finishes_with }
 import ./songbook { Songbook }
 import ./words { Word }
 
@@ -36,6 +37,14 @@ pub fn Round.lyric(self) -> List<Word>? {
   }
 
   @sheet.lyric()
+}
+
+pub fn Round.best(self, saved: Progress) -> Finish? {
+  claim if result is some(best) {
+    is_covering(best.lyric, @book.words, @puzzle.notes) and best.lyric.size >= @puzzle.par()
+  }
+
+  saved.checked_best(@book.words, @puzzle.notes)
 }
 
 pub fn Round.plan(self) -> Plan {
@@ -76,3 +85,18 @@ pub fn Round.move_to(edit self, note: Int) {
 
 // Puts the saved words in place of those on the sheet.
 pub fn Round.load(edit self, saved: Progress) { @sheet = saved.sheet(@book.words, @puzzle.notes) }
+
+// Puts the best lyric in place of the words on the sheet.
+pub fn Round.bring_back(edit self, saved: Progress) {
+  claim identical(self, Round { ..old self, sheet: @sheet })
+  claim if (old self).best(saved) is some(best) { @lyric() == best.lyric }
+
+  best = @best(saved) else return
+  var sheet = Sheet(@puzzle.notes), start = 0
+  for word in best.lyric {
+    _ = sheet.place(word, start)
+    start += word.notes.size
+  }
+
+  @sheet = sheet
+}

@@ -3,9 +3,11 @@
 import json
 import storage
 import widgets/toasts
+import ./deeds { Deed }
 import ./older_save
 import ./progress { Progress }
 import ./puzzle { TuneId }
+import ./round { Round }
 import ./tune_names { save_key }
 
 const prefix = "progress/"
@@ -59,14 +61,14 @@ pub helper saved_tunes(on.outside_change) {
     @entries.get(save_key(id))?.progress else @older.value.get(save_key(id)) else Progress {}
   }
 
-  // Changes the newest that's saved, even if this tab hasn't heard of it yet.
-  pub fn change(id: TuneId, make_change: pure fn(edit Progress)) {
+  // Adds to the newest that's saved, even if this tab hasn't heard of it yet.
+  pub fn record(id: TuneId, round: Round, deed: Deed) {
     @older.read_again()
     @entries = refreshed(@entries)
     had_failed = @entries.any((_, entry) => not entry.is_saved)
 
     var progress = get(id)
-    make_change(edit progress)
+    deeds.record(edit progress, round, deed)
     edit changed = @entries.get_or_insert(save_key(id), Entry { text: none, progress: Progress {} })
     changed.progress = progress
     changed.is_saved = false

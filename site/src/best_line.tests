@@ -1,0 +1,110 @@
+import test_tabs { BrowserTab, css, open_blank_tab, open_tab }
+import ./audio/quiet { QuietSpeaker }
+import ./audio/speaker { Speaker }
+
+with test_tabs, Speaker = QuietSpeaker {}
+
+const on_par = "lifeguard defrosted bacon bullfrog "
+const one_over = "few glad defrosted bacon bullfrog "
+
+// What a save from before the gig book had for that lyric, with two hints.
+const older_save = """
+  \{"single-1":\{"words":[\{"start":0,"spelling":"few"},\{"start":2,"spelling":"glad"},
+  \{"start":5,"spelling":"defrosted"},\{"start":10,"spelling":"bacon"},
+  \{"start":13,"spelling":"bullfrog"}],"listens":\{"bacon":1},"peeks":1}}
+  """
+
+fn best_line(tab: BrowserTab) -> Text { tab.texts(css(".best p")).join("") }
+
+fn result_in(tab: BrowserTab) -> Text { tab.texts(css(".result strong"))[0] }
+
+test "a best outlasts Start over and a reload, and only fewer words replace it" {
+  tab = open_tab("/?tune=1")
+  tab.type("Your word", "go if by back defrosted lifeguard ")
+  expect best_line(tab) == ""
+  tab.click("Start over")
+  expect best_line(tab) == "Your best: 6 words, 2 over par."
+  tab.click("Hint")
+  expect best_line(tab) == "Your best: 6 words, 2 over par."
+  tab.type("Your word", one_over)
+  tab.click("Start over")
+  tab.reload()
+  expect best_line(tab) == "Your best: 5 words, 1 over par, with 1 hint."
+  tab.type("Your word", "wife glad defrosted bacon bullfrog ")
+  expect best_line(tab) == "Your best: 5 words, 1 over par, with 1 hint."
+  tab.click("Bring it back")
+  expect tab.texts(css(".karaoke")) == ["FEW GLAD DEFROSTED BACON BULLFROG"]
+  expect tab.count(css(".house.open")) == 1 and best_line(tab) == ""
+  tab.reload()
+  expect tab.texts(css(".karaoke")) == ["FEW GLAD DEFROSTED BACON BULLFROG"]
+}
+
+test "a finish with the answer seen doesn't replace one without" {
+  tab = open_tab("/?tune=1")
+  tab.type("Your word", one_over)
+  for button in ["Show a lyric that makes par", "Start over"] { tab.click(button) }
+  tab.type("Your word", on_par)
+  expect result_in(tab) == "4 words, right on par, answer seen."
+  expect best_line(tab) == "Your best: 5 words, 1 over par."
+  tab.click("Bring it back")
+  expect result_in(tab) == "5 words, 1 over par, answer seen."
+  tab.click("Start over")
+  expect best_line(tab) == "Your best: 5 words, 1 over par."
+}
+
+test "a word that's picked from the songbook can make a finish" {
+  tab = open_tab("/?tune=1")
+  tab.type("Your word", "lifeguard defrosted bacon ")
+  for button in ["Songbook", "bullfrog", "Start over"] { tab.click(button) }
+  expect best_line(tab) == "Your best: 4 words, right on par, with 1 hint."
+}
+
+test "Bring it back hands on the focus, and leaves nothing in the field" {
+  tab = open_tab("/?tune=1")
+  tab.type("Your word", on_par)
+  tab.click("Start over")
+  tab.type("Your word", each("few zzzb ", one_over))
+  tab.press_in("Bring it back", "enter")
+  expect tab.is_focused(css(".finale")) and tab.is_visible("Stop")
+  tab.click("Erase LIFEGUARD")
+  expect tab.value("Your word") == ""
+  expect tab.texts(css(".remark")) == ["You can still make par."]
+}
+
+test "an older save's finished sheet is its best, with the hints and mark that it had" {
+  tab = open_blank_tab()
+  tab.store(:local, "progress", older_save)
+  tab.visit("/?tune=1")
+  for button in ["Show a lyric that makes par", "Start over", "Hint"] { tab.click(button) }
+  expect best_line(tab) == "Your best: 5 words, 1 over par, with 2 hints."
+}
+
+test "a saved best is shown only if it's a covering, and a dropped one blocks no other" {
+  (lyric, line) = each(
+    (`"lifeguard","defied","black","bullfrog"`, "Your best: 4 words, right on par."),
+    (`"lifeguard","defrosted"`, ""),
+    (`"fegaddefedbacbfg"`, ""),
+    (`"defrosted","lifeguard","bacon","bullfrog"`, ""),
+    (`"lifeguard","defrosted","bacon","bullfrog","rhythm"`, ""),
+    ("", ""),
+  )
+  tab = open_blank_tab()
+  best = `{"lyric":[` + lyric + `],"hint_count":0,"has_seen_answer":false,"par":1}`
+  tab.store(:local, "progress/single-1", `{"best":` + best + "}")
+  tab.visit("/?tune=1")
+  expect best_line(tab) == line
+  tab.type("Your word", one_over)
+  tab.click("Start over")
+  expect best_line(tab) == if line == "" { "Your best: 5 words, 1 over par." } else { line }
+}
+
+test "a tab that hasn't heard of a better finish doesn't replace it" {
+  other = open_tab("/?tune=1", browser: "other")
+  other.type("Your word", on_par)
+  tab = open_tab("/?tune=1")
+  tab.type("Your word", "few glad defrosted bacon ")
+  key = "progress/single-1"
+  tab.store(:local, key, other.stored(:local, key), is_heard: false)
+  tab.type("Your word", "bullfrog ")
+  expect best_line(tab) == "Your best: 4 words, right on par."
+}

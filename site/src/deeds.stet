@@ -1,0 +1,50 @@
+// All that playing can do to a tune's saved progress.
+import ./progress { Progress, saved_words }
+import ./round { Round }
+
+// `wrote` is any change to the sheet but a finish.
+pub type Deed = listened(spelling: Text) | peeked | saw_answer | wrote | finished
+
+// `round` is the tune as the deed has left it.
+pub fn record(edit progress: Progress, round: Round, deed: Deed) {
+  spec before = round.best(old progress)
+
+  // No deed loses a best, or makes it worse.
+  claim if before is some(was) {
+    round.best(progress) is some(now)
+      and now.lyric.size <= was.lyric.size
+      and (was.has_seen_answer or not now.has_seen_answer)
+  }
+
+  // A finish is the best if it's the first, or has fewer words and isn't the first with the answer
+  // seen. Nothing else changes the best, not even its hints or its mark.
+  claim if deed == :finished and round.lyric() is some(lyric) {
+    if before is some(was)
+        and (lyric.size >= was.lyric.size
+          or (old progress.has_seen_answer and not was.has_seen_answer)) {
+      round.best(progress) == was
+    } else {
+      round.best(progress) is some(now)
+        and now.lyric == lyric
+        and now.hint_count == (old progress).hint_count()
+        and now.has_seen_answer == old progress.has_seen_answer
+    }
+  } else {
+    before is none or round.best(progress) == before
+  }
+
+  // An older save's best is just its sheet and its counts, so it's set down before they change.
+  var best = round.best(progress)
+  if deed == :finished and round.lyric() is some(lyric) {
+    finish = progress.finish_with(lyric)
+    if best.map(it => finish.beats(it)) else true { best = finish }
+  }
+
+  progress.best = best.map(it => it.saved())
+  match deed {
+    :listened(spelling) => progress.count_listen(spelling)
+    :peeked => progress.count_peek()
+    :saw_answer => progress.has_seen_answer = true
+    :wrote | :finished => progress.words = saved_words(round.sheet)
+  }
+}

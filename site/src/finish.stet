@@ -1,0 +1,48 @@
+// A finished lyric, with the help that the player had had by then.
+import json { Json }
+import ./covering { is_covering }
+import ./entry { look_up }
+import ./words { Note, Word }
+
+pub type HintCount = Int where 0 <= it
+
+pub data Finish { lyric: List<Word>, hint_count: HintCount, has_seen_answer: Bool }
+
+// Par isn't saved, since it could be edited, and a longer songbook may lower it.
+pub data SavedFinish { lyric: List<Text>, hint_count: HintCount, has_seen_answer: Bool }
+SavedFinish is Json
+
+pub fn Finish.beats(self, other: Finish) -> Bool {
+  @lyric.size < other.lyric.size and (other.has_seen_answer or not @has_seen_answer)
+}
+
+pub fn Finish.describe(self, par: Int) -> Text {
+  over_par = @lyric.size - par
+  standing = if over_par == 0 { "right on par" } else { "{over_par} over par" }
+  help = if @hint_count == 0 { "" } else { ", with {@hint_count.with_noun("hint", "hints")}" }
+  answer = if @has_seen_answer { ", answer seen" } else { "" }
+  "{@lyric.size.with_noun("word", "words")}, {standing}{help}{answer}."
+}
+
+pub fn Finish.saved(self) -> SavedFinish {
+  SavedFinish {
+    lyric: @lyric.map(word => word.spelling),
+    hint_count: @hint_count,
+    has_seen_answer: @has_seen_answer,
+  }
+}
+
+// Anyone can edit what's saved, so this is none unless the lyric is a covering.
+pub fn SavedFinish.checked(self, listed: [Word], tune: [Note]) -> Finish? {
+  claim if result is some(finish) { is_covering(finish.lyric, listed, tune) }
+
+  // What was saved comes back as it was.
+  claim every original: Finish {
+    if is_covering(original.lyric, listed, tune) and original.saved() == self { result == original }
+  }
+
+  var lyric = List<Word>()
+  for spelling in @lyric { lyric.push(try look_up(listed, spelling)) }
+  if lyric.flat_map(word => word.notes) != tune { return none }
+  Finish { lyric, hint_count: @hint_count, has_seen_answer: @has_seen_answer }
+}
