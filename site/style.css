@@ -36,7 +36,7 @@ main:has(.phrase:nth-child(3)) { --room-for-sheet: 40rem }
   padding-block: 0.75rem;
 }
 
-.masthead h1 { margin: 0; color: var(--paper); font-size: clamp(1.25rem, 3vw, 1.7rem); font-weight: 700 }
+.masthead h1 { margin: 0 auto 0 0; color: var(--paper); font-size: clamp(1.25rem, 3vw, 1.7rem); font-weight: 700 }
 
 .picker { display: flex; gap: 0.35rem }
 .picker button { border: 1px solid #4a3d61; background: none; color: var(--paper); white-space: nowrap }

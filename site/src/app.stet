@@ -4,6 +4,7 @@ import ./audio/speaker { BrowserSpeaker, Speaker }
 import ./best_line { BestLine }
 import ./finale { Finale }
 import ./game
+import ./gig_book { GigBookButton }
 import ./player
 import ./scene/band { Band }
 import ./scene/house { House }
@@ -19,6 +20,7 @@ view Page() {
     <header class="masthead">
       <h1>"Seven Letters Get Upstairs"</h1>
       <TunePicker/>
+      <GigBookButton/>
     </header>
     <main>
       <p class="premise">

@@ -1,12 +1,15 @@
 // All that playing can do to a tune's saved progress.
+import time { Date }
 import ./progress { Progress, saved_words }
+import ./puzzle { TuneId }
 import ./round { Round }
+import ./tune_names { day_of }
 
 // `wrote` is any change to the sheet but a finish.
-pub type Deed = listened(spelling: Text) | peeked | saw_answer | wrote | finished
+pub type Deed = listened(spelling: Text) | peeked | saw_answer | wrote | finished(today: Date)
 
 // `round` is the tune as the deed has left it.
-pub fn record(edit progress: Progress, round: Round, deed: Deed) {
+pub fn record(edit progress: Progress, id: TuneId, round: Round, deed: Deed) {
   spec before = round.best(old progress)
 
   // No deed loses a best, or makes it worse.
@@ -18,7 +21,7 @@ pub fn record(edit progress: Progress, round: Round, deed: Deed) {
 
   // A finish is the best if it's the first, or has fewer words and isn't the first with the answer
   // seen. Nothing else changes the best, not even its hints or its mark.
-  claim if deed == :finished and round.lyric() is some(lyric) {
+  claim if deed is :finished(_) and round.lyric() is some(lyric) {
     if before is some(was)
         and (lyric.size >= was.lyric.size
           or (old progress.has_seen_answer and not was.has_seen_answer)) {
@@ -33,9 +36,15 @@ pub fn record(edit progress: Progress, round: Round, deed: Deed) {
     before is none or round.best(progress) == before
   }
 
+  // Only a finish on the tune's own day makes that day count, and nothing takes that back.
+  claim progress.was_finished_on_its_day
+    == (old progress.was_finished_on_its_day
+      or (deed is :finished(today) and round.sheet.is_finished() and day_of(id) == today))
+
   // An older save's best is just its sheet and its counts, so it's set down before they change.
   var best = round.best(progress)
-  if deed == :finished and round.lyric() is some(lyric) {
+  if deed is :finished(today) and round.lyric() is some(lyric) {
+    if day_of(id) == today { progress.was_finished_on_its_day = true }
     finish = progress.finish_with(lyric)
     if best.map(it => finish.beats(it)) else true { best = finish }
   }
@@ -45,6 +54,6 @@ pub fn record(edit progress: Progress, round: Round, deed: Deed) {
     :listened(spelling) => progress.count_listen(spelling)
     :peeked => progress.count_peek()
     :saw_answer => progress.has_seen_answer = true
-    :wrote | :finished => progress.words = saved_words(round.sheet)
+    :wrote | :finished(_) => progress.words = saved_words(round.sheet)
   }
 }

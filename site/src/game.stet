@@ -19,6 +19,7 @@ live saves = saved_tunes(on.outside_change: catch_up())
 // This follows `tunes.current`, and changes along with the round, so the two always agree.
 pub var id = tunes.current
 live saved = @saves.get(@id)
+pub live all_saved = @saves.all()
 var round = Round(Frozen.of(Songbook.built_in()), @id, @saved)
 pub live book = @round.book
 pub live puzzle = @round.puzzle
@@ -103,7 +104,8 @@ pub fn submit() {
   }
 
   if @lyric is none { return record(:wrote) }
-  record(:finished)
+  tunes.check_calendar()
+  record(:finished(tunes.today))
   open_door()
 }
 

@@ -17,6 +17,7 @@ pub data Progress {
   peeks: u32 = 0,
   has_seen_answer: Bool = false,
   best: SavedFinish? = none,
+  was_finished_on_its_day: Bool = false,
 }
 
 Progress is Json { is_saved = true }

@@ -8,7 +8,7 @@ import ./older_save
 import ./progress { Progress }
 import ./puzzle { TuneId }
 import ./round { Round }
-import ./tune_names { save_key }
+import ./tune_names { parse_save_key, save_key }
 
 const prefix = "progress/"
 
@@ -61,6 +61,11 @@ pub helper saved_tunes(on.outside_change) {
     @entries.get(save_key(id))?.progress else @older.value.get(save_key(id)) else Progress {}
   }
 
+  pub fn all() -> Map<TuneId, Progress> {
+    ids = (@older.value.keys() + @entries.keys()).filter_map(key => parse_save_key(key))
+    Map.of(ids, id => (id, get(id)))
+  }
+
   // Adds to the newest that's saved, even if this tab hasn't heard of it yet.
   pub fn record(id: TuneId, round: Round, deed: Deed) {
     @older.read_again()
@@ -68,7 +73,7 @@ pub helper saved_tunes(on.outside_change) {
     had_failed = @entries.any((_, entry) => not entry.is_saved)
 
     var progress = get(id)
-    deeds.record(edit progress, round, deed)
+    deeds.record(edit progress, id, round, deed)
     edit changed = @entries.get_or_insert(save_key(id), Entry { text: none, progress: Progress {} })
     changed.progress = progress
     changed.is_saved = false

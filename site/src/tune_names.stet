@@ -31,6 +31,11 @@ pub fn address(id: TuneId) -> Href { "/?tune={id.seed}&length={id.length.name}" 
 
 pub fn save_key(id: TuneId) -> Text { "{id.length.name}-{id.seed}" }
 
+pub fn parse_save_key(key: Str) -> TuneId? {
+  (length, seed) = key.cut('-')
+  parse(try seed, length)
+}
+
 pub fn title(id: TuneId) -> Text {
   day = day_of(id) else return "{id.length.label} no. {id.seed}"
   "{day.day} {month_title(day.year_month())}"

@@ -1,23 +1,26 @@
 // Chooses the tune, which the page's address names.
 import locale
 import router
+import time { Date }
 import ./puzzle { Length, TuneId }
-import ./tune_names
+import ./tune_names { tune_of_day }
 
 // A new tune's number is short enough to read out to a friend.
 const random_seed_count = 99_999
 
-fn of_today() -> TuneId {
-  tune_names.tune_of_day(locale.local_date(Clock.now()) else panic("the clock has a date"))
+fn local_date() -> Date {
+  locale.local_date(Clock.now()) else panic("the clock has a date")
 }
 
 fn in_address() -> TuneId {
-  tune_names.parse(router.query("tune") else "", router.query("length")) else of_today()
+  tune_names.parse(router.query("tune") else "", router.query("length"))
+    else tune_of_day(local_date())
 }
 
 pub var current = in_address()
-var today = of_today()
-pub live title = if @current == @today { "Today’s tune" } else { tune_names.title(@current) }
+pub var today = local_date()
+live is_todays = @current == tune_of_day(@today)
+pub live title = if @is_todays { "Today’s tune" } else { tune_names.title(@current) }
 
 task follow_address {
   restart on router.url
@@ -25,12 +28,14 @@ task follow_address {
   @current = in_address()
 }
 
+pub fn check_calendar() { @today = local_date() }
+
 // One long sleep until midnight would miss a change of time zone, or a laptop's own sleep. So this
 // wakes as each minute begins.
 task follow_calendar {
   loop {
     await sleep(1m - Duration.from_ms(Clock.now().ms().floor_mod(1m.ms())))
-    @today = of_today()
+    check_calendar()
   }
 }
 
@@ -42,8 +47,8 @@ fn open(id: TuneId) {
 }
 
 fn open_today() {
-  @today = of_today()
-  open(@today)
+  check_calendar()
+  open(tune_of_day(@today))
 }
 
 pub fn open_new(length: Length) {
@@ -52,7 +57,7 @@ pub fn open_new(length: Length) {
 
 pub view TunePicker() {
   <nav class="picker" aria-label="Tunes">
-    <button type="button" aria-pressed={@current == @today} on.click={open_today()}>"Today"</button>
+    <button type="button" aria-pressed={@is_todays} on.click={open_today()}>"Today"</button>
     for length in Length.all {
       <button
         type="button"

@@ -1,0 +1,22 @@
+.opener { border: 1px solid var(--lamp); background: var(--lamp); color: var(--ink); font-weight: 700; white-space: nowrap }
+.opener:hover { background: #ffd978 }
+
+/* It's a notebook, with its spine in the red of the basement door. */
+.gig-book {
+  width: min(30rem, 96vw);
+  max-width: none;
+  padding: 1rem;
+  border: 0;
+  border-inline-start: 0.6rem solid #b8423a;
+  background: var(--paper);
+  color: var(--ink);
+}
+
+header { display: flex; align-items: center; justify-content: space-between; gap: 1rem }
+header button { border: 1px solid #cdbf9f; background: #f3e7c9; color: var(--ink) }
+h2 { margin: 0; font: 700 1.5rem var(--font-heading) }
+
+.streaks { display: grid; grid-template-columns: 1fr 1fr; gap: 0.6rem; margin: 0 }
+.streaks div { padding: 0.5rem 0.8rem; border-radius: var(--radius); background: var(--ink) }
+.streaks dt { color: #d9cfe8 }
+.streaks dd { margin: 0; color: var(--lamp); font: 700 1.4rem/1.2 var(--font-heading) }

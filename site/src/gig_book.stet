@@ -1,0 +1,37 @@
+// The band's diary of what the player has played, and the button that opens it.
+import icons { Icon }
+import widgets/dialog
+import ./game
+import ./streaks { Streaks }
+import ./tunes
+
+pub view GigBookButton() {
+  var is_open = false
+
+  <button
+    type="button"
+    class="opener"
+    on.click={
+      tunes.check_calendar()
+      @is_open = true
+    }
+  >
+    <Icon name={icons.calendar_days}/>"Gig book"
+  </button>
+  if @is_open { <GigBook on.close={@is_open = false}/> }
+}
+
+view GigBook(on.close) {
+  live streaks = Streaks.of(game.all_saved, tunes.today)
+
+  <dialog.Dialog class="gig-book light" aria-label="Gig book" on.close={on.close()}>
+    <header>
+      <h2>"Gig book"</h2>
+      <button type="button" on.click={on.close()}>"Close"</button>
+    </header>
+    <dl class="streaks">
+      <div><dt>"Streak"</dt><dd>{@streaks.current.with_noun("day", "days")}</dd></div>
+      <div><dt>"Longest"</dt><dd>{@streaks.longest.with_noun("day", "days")}</dd></div>
+    </dl>
+  </dialog.Dialog>
+}
