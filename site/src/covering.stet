@@ -20,6 +20,15 @@ pub fn fits(word: Word, tune: [Note], start: Int) -> Bool {
   0 <= start <= tune.size - word.notes.size and tune[start..start + word.notes.size] == word.notes
 }
 
+// The shortlist has only listed words, and has one with the same notes as any that fits the tune.
+pub spec fn stands_in_for(shortlist: [Word], listed: [Word], tune: [Note]) -> Bool {
+  (every word in shortlist { listed.has(word) }) and every word in listed {
+    every start in 0..tune.size {
+      if fits(word, tune, start) { any other in shortlist { other.notes == word.notes } }
+    }
+  }
+}
+
 // The best way to finish from some note: how many words it takes, and where the first is listed.
 data Route { word_count: Int, first: Int }
 

@@ -37,7 +37,7 @@ pub fn compose(book: Songbook, id: TuneId) -> Puzzle {
   draft = best_draft(book.favorites(), id)
 
   // Other words may cover the notes in fewer than the band used.
-  par_lyric = fewest_words(book.words, draft.notes)
+  par_lyric = fewest_words(book.shortlist(draft.notes), draft.notes)
 
   // The draft is itself a covering, so the search can't come back with nothing.
   prove par_lyric is not none

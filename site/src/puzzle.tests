@@ -31,6 +31,15 @@ test "the built-in songbook writes tunes of each length, whose par matches a pla
   }
 }
 
+test "the shortlist gives the par lyric that the whole songbook does" {
+  book = Songbook.built_in()
+  length = each(Length.all)
+  for seed in 0..12 {
+    puzzle = compose(book, TuneId { length, seed })
+    expect fewest_words(book.words, puzzle.notes) == puzzle.par_lyric
+  }
+}
+
 test "some favorite suits any room that a draft can leave" {
   book = Songbook.built_in()
   for room in fewest_notes_in_word..=Length.epic.note_count {
@@ -39,9 +48,9 @@ test "some favorite suits any room that a draft can leave" {
 }
 
 test "par is below the band's own count if other words do better" {
-  book = Songbook { words: words_in("face facedface"), favorite_count: 1 }
+  book = Songbook(words_in("face facedface"), 1)
   expect compose(book, TuneId { length: :jingle, seed: 1 }).par() == 2
-  better = Songbook { words: words_in("face facetoface"), favorite_count: 1 }
+  better = Songbook(words_in("face facetoface"), 1)
   expect compose(better, TuneId { length: :jingle, seed: 1 }).par() == 1
 }
 

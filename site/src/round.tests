@@ -2,7 +2,7 @@ import ./helpers { words_in, written }
 import ./progress { SavedWord }
 
 fn round_with(saved: [SavedWord]) -> Round {
-  book = Songbook { words: words_in("face of a cry he"), favorite_count: 1 }
+  book = Songbook(words_in("face of a cry he"), 1)
   Round(Frozen.of(book), TuneId { length: :jingle, seed: 1 }, Progress { words: saved })
 }
 

@@ -1,6 +1,7 @@
 // The built-in list of words.
+import ./covering { stands_in_for }
 import ./endings { with_ending, with_ing, with_s }
-import ./words { Word }
+import ./words { Note, Word }
 
 const favorite_spellings: Str = embed "vocabulary/favorites.txt"
 const nouns: Str = embed "vocabulary/nouns.txt"
@@ -13,14 +14,46 @@ const others: Str = embed "vocabulary/others.txt"
 
 // Every word that counts. Hints and par lyrics prefer the earlier ones, so the favorites come
 // first, and plain forms come before those with endings.
-pub data Songbook { words: List<Word>, favorite_count: Size }
+pub type Songbook {
+  pub readonly words: List<Word>,
+  favorite_count: Size,
+  first_by_sound: Map<List<Note>, Int>,
+}
+  claim every sound, place in @first_by_sound {
+    0 <= place < @words.size and @words[place].notes == sound
+  }
+  claim every word in @words { @first_by_sound.has(word.notes) }
+
+pub fn Songbook.new(take words: List<Word>, favorite_count: Size) -> Songbook {
+  var first_by_sound = Map<List<Note>, Int>()
+  for place, word in words {
+    if not first_by_sound.has(word.notes) { first_by_sound[word.notes] = place }
+  }
+
+  Songbook { words, favorite_count, first_by_sound }
+}
+
+// The first word for each run of the tune's notes that has one, in the songbook's order. These few
+// dozen give the same par lyric as all the words do, and fast enough for a page of the gig book.
+pub fn Songbook.shortlist(self, tune: [Note]) -> List<Word> {
+  claim stands_in_for(result, @words, tune)
+
+  var places = List<Int>()
+  for start in 0..tune.size {
+    for end in start + 1..=tune.size {
+      if @first_by_sound.get(tune[start..end]) is some(place) { places.push(place) }
+    }
+  }
+
+  places.sorted().map(place => @words[place])
+}
 
 // The silliest words, from which the band writes its tunes.
 pub fn Songbook.favorites(self) -> [Word] { @words[..@favorite_count] }
 
 // This isn't a constant, since the vocabulary is much smaller to download than the list it makes.
 pub fn Songbook.built_in() -> Songbook {
-  Songbook { words: all_words(), favorite_count: favorite_spellings.words().list().size }
+  Songbook(all_words(), favorite_spellings.words().list().size)
 }
 
 fn all_words() -> List<Word> {
