@@ -31,6 +31,18 @@ fn read_book(tab: BrowserTab, selector: Str) -> List<Text> {
 // The streak, and then the longest.
 fn streaks(tab: BrowserTab) -> Text { read_book(tab, ".streaks dd").join(", ") }
 
+// What a screen reader calls each day of the open month that has a mark.
+fn marked(tab: BrowserTab) -> List<Text> {
+  tab.texts(css(".day[data-mark]")).map(day => tab.name_of(css(".day", text: day)))
+}
+
+fn marks(tab: BrowserTab) -> List<Text> {
+  tab.click("Gig book")
+  names = marked(tab)
+  tab.click("Close")
+  names
+}
+
 test "a streak runs over the new year, lasts a day more, and isn't mended by catching up" {
   set_time_limit(120s)
   tab = open_tab("/")
@@ -44,26 +56,36 @@ test "a streak runs over the new year, lasts a day more, and isn't mended by cat
   expect streaks(tab) == "2 days, 2 days"
   wait_until("2027-01-03T12:00:00Z")
   expect streaks(tab) == "0 days, 2 days"
-  tab.visit("/?tune=20270102")
+  for button in ["Gig book", "2 January 2027"] { tab.click(button) }
   expect tab.texts(css("h2")) == ["2 January 2027"]
   sing(tab, "serenade dragged seaweed")
+  expect marks(tab) == ["1 January 2027, par", "2 January 2027, par"]
   expect streaks(tab) == "0 days, 2 days"
   tab.click("Today")
   sing(tab, "a aided embrace zigzagged")
   expect streaks(tab) == "1 day, 2 days"
+  tab.click("Gig book")
+  expect marked(tab) == ["1 January 2027, par", "2 January 2027, par", "3 January 2027, finished"]
+  expect tab.is_disabled("4 January 2027") and tab.is_disabled("Next month")
+  tab.click("Previous month")
+  expect marked(tab) == ["31 December 2026, par"]
 }
 
 test "a finish counts only on its own day, and Bring it back isn't one" {
   set_time_limit(120s)
   tab = open_at("2027-01-07T23:59:50Z")
   sing(tab, "freckled carefree")
+  expect marks(tab) == ["7 January 2027, begun"]
   wait(20s)
   sing(tab, "applauded")
+  expect marks(tab) == ["7 January 2027, par"]
   expect streaks(tab) == "0 days, 0 days"
   tab.visit("/?tune=20270109")
   expect tab.texts(css("h2")) == ["9 January 2027"]
   sing(tab, "defeated haggis abducted")
+  expect marks(tab) == ["7 January 2027, par"]
   wait_until("2027-01-09T12:00:00Z")
+  expect marks(tab) == ["7 January 2027, par", "9 January 2027, par"]
   expect streaks(tab) == "0 days, 0 days"
   tab.reload()
   for button in ["Start over", "Bring it back"] { tab.click(button) }
@@ -90,4 +112,61 @@ test "looking at the gig book is no hint, and Escape hands the focus back" {
   expect tab.count(css("dialog")) == 0 and tab.is_focused("Gig book")
   sing(tab, "cabbage kebab handbag")
   expect tab.texts(css(".result strong")) == ["3 words, right on par."]
+}
+
+const the_8th = "2027-01-08T12:00:00Z"
+
+test "an older save's finished day is marked before it's opened, and is no streak" {
+  (seen, mark) = each((false, "par"), (true, "finished"))
+  words = [
+    `{"start":0,"spelling":"freckled"}`,
+    `{"start":5,"spelling":"carefree"}`,
+    `{"start":11,"spelling":"applauded"}`,
+  ]
+  entry = "\{\"words\":[{words.join(",")}],\"peeks\":2,\"has_seen_answer\":{seen}}"
+  tab = open_at(the_8th)
+  tab.store(:local, "progress", `{"single-20270107":` + entry + "}")
+  tab.reload()
+  expect marks(tab) == ["7 January 2027, {mark}"] and streaks(tab) == "0 days, 0 days"
+  for button in ["Gig book", "7 January 2027, {mark}", "Start over"] { tab.click(button) }
+  expect tab.texts(css(".best p"))[0]
+    == "Your best: 3 words, right on par, with 2 hints{if seen { ", answer seen" } else { "" }}."
+}
+
+test "a day with only a hint, or with words that were erased, has no mark" {
+  tab = open_tab("/")
+  tab.click("Hint")
+  expect marks(tab) == []
+  sing(tab, "cabbage")
+  expect marks(tab) == ["31 December 2026, begun"]
+  tab.click("Erase")
+  expect marks(tab) == []
+}
+
+test "each month has its own days, under their weekdays" {
+  tab = open_tab("/")
+  tab.click("Gig book")
+  expect tab.attribute("31 December 2026", "aria-current") == "date"
+  for (title, blanks, days) in [("November 2026", 6, 30), ("October 2026", 3, 31)] {
+    tab.click("Previous month")
+    expect tab.texts(css("dialog h3"))[0] == title
+    expect tab.count(css(".days > span")) == blanks and tab.count(css(".day:enabled")) == days
+  }
+}
+
+test "the keyboard pages the calendar, crosses it, and opens a day with the focus on its sheet" {
+  tab = open_tab("/")
+  sing(tab, "cabbage kebab handbag")
+  tab.press_in("Gig book", "enter")
+  tab.press_in("Previous month", "enter")
+  tab.press_in("Next month", "enter")
+  expect tab.is_focused("Previous month")
+  for key in ["tab", "up", "down", "down", "right", "right", "left"] { tab.press(key) }
+  expect tab.is_focused("16 December 2026")
+  tab.press("enter")
+  expect tab.texts(css("h2")) == ["16 December 2026"] and tab.is_focused("Your word")
+  for _ in 0..2 {
+    for button in ["Gig book", "31 December 2026, par"] { tab.press_in(button, "enter") }
+    expect tab.texts(css("h2")) == ["Today’s tune"] and tab.is_focused(css(".finale"))
+  }
 }

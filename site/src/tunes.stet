@@ -40,7 +40,7 @@ task follow_calendar {
 }
 
 // An address that names no tune means another one tomorrow, so none is left in the history.
-fn open(id: TuneId) {
+pub fn open(id: TuneId) {
   if id == @current { return }
   router.replace(tune_names.address(@current))
   router.push(tune_names.address(id))

@@ -1,0 +1,32 @@
+header { display: flex; align-items: center; justify-content: space-between; margin-bottom: 0.4rem }
+header button { border: 1px solid #cdbf9f; background: #f3e7c9; color: var(--ink) }
+h3 { margin: 0; font: 700 1.1rem var(--font-heading) }
+
+.days { display: grid; grid-template-columns: repeat(7, minmax(0, 1fr)); gap: 3px; text-align: center }
+.days small, .legend { color: #6b5f4b }
+
+.day {
+  display: flex;
+  flex-direction: column;
+  align-items: center;
+  justify-content: center;
+  gap: 1px;
+  height: 2.8rem;
+  padding: 0;
+  border: 2px solid transparent;
+  border-radius: 8px;
+  background: #f3e7c9;
+  color: var(--ink);
+  font-weight: 600;
+  line-height: 1.1;
+}
+
+.day:disabled { background: none }
+.day[data-mark="par"] { border-color: var(--ink); background: var(--lamp) }
+.day[data-mark="finished"] { border-color: var(--ink); background: #bfe8ad }
+.day[data-mark="begun"] { border: 2px dashed #6b5f4b; background: #fffdf7 }
+.day[aria-current] { box-shadow: 0 0 0 2px #b8423a; font-weight: 800; text-decoration: underline }
+.day:not(:disabled):hover { filter: brightness(0.94) }
+
+.legend { display: flex; justify-content: center; gap: 1rem; margin: 0.5rem 0 0; font-size: 0.85rem }
+.legend span { display: flex; align-items: center; gap: 0.25rem }
