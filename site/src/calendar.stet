@@ -2,7 +2,7 @@
 import icons { Icon }
 import time { Date }
 import ./game
-import ./gigs { Mark, Standing }
+import ./gigs { Mark }
 import ./puzzle { TuneId }
 import ./tune_names { first_year, month_title, tune_of_day }
 
@@ -68,8 +68,7 @@ pub view Calendar(today: Date, on.pick: TuneId) {
 
 view Day(day: Date, today: Date, on.pick) {
   live id = tune_of_day(day)
-  live saved = if day <= today { game.all_saved.get(@id) } else { none }
-  live mark = if @saved is some(saved) { Standing.of(game.book, @id, saved)?.mark() } else { none }
+  live mark = if day <= today { game.standing_of(@id)?.mark() } else { none }
 
   <button
     id="day-{day.day}"

@@ -8,8 +8,8 @@ import ./tune_names { day_of }
 // `wrote` is any change to the sheet but a finish.
 pub type Deed = listened(spelling: Text) | peeked | saw_answer | wrote | finished(today: Date)
 
-// `round` is the tune as the deed has left it.
-pub fn record(edit progress: Progress, id: TuneId, round: Round, deed: Deed) {
+// `round` is the tune as the deed has left it, and `last_change` is the highest number of any tune.
+pub fn record(edit progress: Progress, id: TuneId, round: Round, deed: Deed, last_change: u32) {
   spec before = round.best(old progress)
 
   // No deed loses a best, or makes it worse.
@@ -54,6 +54,9 @@ pub fn record(edit progress: Progress, id: TuneId, round: Round, deed: Deed) {
     :listened(spelling) => progress.count_listen(spelling)
     :peeked => progress.count_peek()
     :saw_answer => progress.has_seen_answer = true
-    :wrote | :finished(_) => progress.words = saved_words(round.sheet)
+    :wrote | :finished(_) => if progress.words != saved_words(round.sheet) {
+      progress.words = saved_words(round.sheet)
+      progress.change_number = last_change.saturating_add(1)
+    }
   }
 }

@@ -3,11 +3,13 @@ import router
 import ./audio/arrangement { Style, arrange }
 import ./audio/door
 import ./deeds { Deed }
+import ./gigs { Standing }
 import ./hints { muffled }
 import ./melody { tones_for }
 import ./player
 import ./preview { Preview, explain, forecast }
 import ./progress { Progress, saved_words }
+import ./puzzle { TuneId }
 import ./round { Round }
 import ./saves { saved_tunes }
 import ./songbook { Songbook }
@@ -48,6 +50,10 @@ task follow_tune {
 
   // A browser lets a tune play by itself only if a click has asked for it.
   if router.arrival == :pushed { play_tune() } else { player.stop() }
+}
+
+pub fn standing_of(tune: TuneId) -> Standing? {
+  Standing.of(@book, tune, try @all_saved.get(tune))
 }
 
 pub fn play_tune() {

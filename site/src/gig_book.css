@@ -20,3 +20,12 @@ h2 { margin: 0; font: 700 1.5rem var(--font-heading) }
 .streaks div { padding: 0.5rem 0.8rem; border-radius: var(--radius); background: var(--ink) }
 .streaks dt { color: #d9cfe8 }
 .streaks dd { margin: 0; color: var(--lamp); font: 700 1.4rem/1.2 var(--font-heading) }
+
+h3 { margin: 0 0 0.3rem; font: 700 1.1rem var(--font-heading) }
+.nothing { margin: 0; color: #6b5f4b; font-style: italic }
+
+ul { margin: 0; padding: 0; list-style: none }
+li { margin: 0; border-top: 1px solid #cdbf9f }
+.tune { display: grid; width: 100%; padding: 0.4rem 0.5rem; text-align: start }
+.tune:hover { background: #f3e7c9 }
+.tune span { color: #6b5f4b }

@@ -3,8 +3,10 @@ import icons { Icon }
 import widgets/dialog
 import ./calendar { Calendar }
 import ./game
+import ./gigs { other_tunes }
 import ./puzzle { TuneId }
 import ./streaks { Streaks }
+import ./tune_names
 import ./tunes
 import ./word_form
 
@@ -39,16 +41,44 @@ pub view GigBookButton() {
 
 view GigBook(on.pick: TuneId, on.close) {
   live streaks = Streaks.of(game.all_saved, tunes.today)
+  live is_empty = not game.all_saved.any((id, _) => game.standing_of(id) is not none)
 
   <dialog.Dialog class="gig-book light" aria-label="Gig book" on.close={on.close()}>
     <header>
       <h2>"Gig book"</h2>
       <button type="button" on.click={on.close()}>"Close"</button>
     </header>
+    if @is_empty {
+      <p class="nothing">"No gigs yet! The band is tuned up, and today’s a good day to start."</p>
+    }
     <dl class="streaks">
       <div><dt>"Streak"</dt><dd>{@streaks.current.with_noun("day", "days")}</dd></div>
       <div><dt>"Longest"</dt><dd>{@streaks.longest.with_noun("day", "days")}</dd></div>
     </dl>
     <Calendar today={tunes.today} on.pick={on.pick(value)}/>
+    if not @is_empty { <OtherTunes on.pick={on.pick(value)}/> }
   </dialog.Dialog>
+}
+
+view OtherTunes(on.pick: TuneId) {
+  live ids = other_tunes(game.all_saved)
+
+  <section aria-label="Other tunes">
+    <h3>"Other tunes"</h3>
+    if not @ids.any(id => game.standing_of(id) is not none) {
+      <p class="nothing">
+        "Try a new jingle, single or epic, and the band will pencil it in here."
+      </p>
+    }
+    <ul>
+      for id in @ids key tune_names.save_key(id) row_height 56 {
+        standing = game.standing_of(id) else continue
+        <li>
+          <button type="button" class="tune plain" on.click={on.pick(id)}>
+            <b>{tune_names.title(id)}</b>" "<span>{standing.describe()}</span>
+          </button>
+        </li>
+      }
+    </ul>
+  </section>
 }

@@ -170,3 +170,100 @@ test "the keyboard pages the calendar, crosses it, and opens a day with the focu
     expect tab.texts(css("h2")) == ["Today’s tune"] and tab.is_focused(css(".finale"))
   }
 }
+
+const jingle = "/?tune=1&length=jingle"
+
+fn listed(tab: BrowserTab) -> List<Text> { read_book(tab, ".tune") }
+
+test "the list has the other tunes that were played, and the last to change comes first" {
+  tab = open_at(the_8th)
+  tab.visit(jingle)
+  sing(tab, "gargled")
+  tab.visit("/?tune=2")
+  tab.visit("/?tune=20270108&length=jingle")
+  sing(tab, "barefaced")
+  expect listed(tab) == ["Jingle no. 20270108 1 word, right on par.", "Jingle no. 1 3 notes left"]
+  expect marks(tab) == [] and streaks(tab) == "0 days, 0 days"
+  for button in ["Gig book", "Jingle no. 1 3 notes left"] { tab.click(button) }
+  expect tab.texts(css(".inked")).join("").upper_ascii() == "GARGLED"
+  sing(tab, "earwig")
+  expect tab.texts(css(".result strong")) == ["2 words, right on par."]
+  expect listed(tab)
+    == ["Jingle no. 1 2 words, right on par.", "Jingle no. 20270108 1 word, right on par."]
+  tab.visit("/?tune=20270230")
+  expect tab.texts(css("h2")) == ["Single no. 20270230"]
+}
+
+test "older saves come last, and neither a hint nor a refused word moves a tune up" {
+  tab = open_blank_tab()
+  entries = [
+    `"single-1":{"words":[{"start":0,"spelling":"few"}]}`,
+    `"jingle-20270108":{"words":[{"start":0,"spelling":"barefaced"}],"peeks":1}`,
+    `"jingle-1":{"words":[{"start":0,"spelling":"gargled"}]}`,
+    `"single-2":{"words":[{"start":0,"spelling":"zzzb"}]}`,
+    `"single-3":{"peeks":1}`,
+    `"opera-1":{"words":[{"start":0,"spelling":"few"}]}`,
+  ]
+  tab.store(:local, "progress", "\{" + entries.join(",") + "}")
+  tab.visit("/?tune=2&length=epic")
+  sing(tab, "bacteria")
+  tab.visit("/?tune=1")
+  tab.click("Hint")
+  sing(tab, "zzzb")
+  expect listed(tab) == [
+    "Epic no. 2 27 notes left",
+    "Jingle no. 1 3 notes left",
+    "Jingle no. 20270108 1 word, right on par, with 1 hint.",
+    "Single no. 1 14 notes left",
+  ]
+}
+
+test "the list has a tune's best, and not its last result" {
+  tab = open_tab("/?tune=1")
+  sing(tab, "few glad defrosted bacon bullfrog")
+  for button in ["Show a lyric that makes par", "Start over"] { tab.click(button) }
+  expect listed(tab) == ["Single no. 1 5 words, 1 over par."]
+  sing(tab, "lifeguard defrosted bacon bullfrog")
+  tab.click("Bring it back")
+  expect listed(tab) == ["Single no. 1 5 words, 1 over par."]
+}
+
+test "an empty book, and an empty list, each have a friendly line" {
+  tab = open_tab("/")
+  tab.click("Hint")
+  expect read_book(tab, ".nothing")[0].starts_with("No gigs yet!")
+  sing(tab, "cabbage")
+  expect read_book(tab, ".nothing")[0].starts_with("Try a new jingle") and listed(tab) == []
+  tab.visit(jingle)
+  sing(tab, "gargled")
+  expect read_book(tab, ".nothing") == []
+}
+
+test "two tabs keep one book, which outlasts a spoiled entry and drops an edited best" {
+  set_time_limit(120s)
+  first = open_at(the_8th)
+  second = open_tab("/")
+  sing(first, "fleabag ballerina deflated")
+  second.click("Start over")
+  sing(second, "if teabag ballerina deflated")
+  second.visit(jingle)
+  sing(second, "gargled earwig")
+  for tab in [first, second] {
+    expect marks(tab) == ["8 January 2027, par"] and streaks(tab) == "1 day, 1 day"
+    expect listed(tab) == ["Jingle no. 1 2 words, right on par."]
+  }
+
+  second.store(:local, "progress/jingle-1", `{"words":[`)
+  second.reload()
+  expect second.count(css(".inked, .best")) == 0 and listed(second) == []
+  expect marks(second) == ["8 January 2027, par"] and streaks(second) == "1 day, 1 day"
+
+  key = "progress/single-20270108"
+  expect first.texts(css(".best p")) == ["Your best: 3 words, right on par."]
+  first.store(:local, key, first.stored(:local, key)?.replace(`,"deflated"]`, "]"))
+  first.reload()
+  expect first.count(css(".best")) == 0
+  expect marks(first) == ["8 January 2027, finished"] and streaks(first) == "1 day, 1 day"
+  first.click("Start over")
+  expect first.texts(css(".best p")) == ["Your best: 4 words, 1 over par."]
+}

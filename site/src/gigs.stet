@@ -5,6 +5,7 @@ import ./progress { Progress }
 import ./puzzle { TuneId, compose }
 import ./round { Round }
 import ./songbook { Songbook }
+import ./tune_names { day_of }
 import ./words { Word }
 
 pub type Standing = begun(notes_left: Int) | finished(best: Finish, par: Int)
@@ -22,8 +23,6 @@ pub fn Standing.of(book: Frozen<Songbook>, id: TuneId, saved: Progress) -> Stand
       }
   }
 
-  // Writing the tune is the slow part.
-  if saved.words.is_empty() and saved.best is none { return none }
   round = Round(book, id, saved)
   if round.best(saved) is some(best) { return :finished(best, round.puzzle.par()) }
   if round.sheet.words().is_empty() { none } else { :begun(round.sheet.open_count()) }
@@ -37,4 +36,32 @@ pub fn Standing.mark(self) -> Mark {
     :finished(_, _) => :finished
     :begun(_) => :begun
   }
+}
+
+pub fn Standing.describe(self) -> Text {
+  match self {
+    :finished(best, par) => best.describe(par)
+    :begun(notes_left) => "{notes_left.with_noun("note", "notes")} left"
+  }
+}
+
+// The tunes that aren't a day's, and whose entries have a best or any words, with the last to
+// change first. Judging a thousand would lag, so that's left until each is drawn.
+pub fn other_tunes(saves: Map<TuneId, Progress>) -> List<TuneId> {
+  claim every id: TuneId {
+    result.has(id)
+      == (day_of(id) is none
+        and saves.get(id) is some(saved)
+        and (saved.best is not none or saved.words.size > 0))
+  }
+  claim every later in 1..result.size {
+    saves[result[later - 1]].change_number >= saves[result[later]].change_number
+  }
+
+  var ids = List<TuneId>()
+  for id, saved in saves {
+    if day_of(id) is none and (saved.best is not none or saved.words.size > 0) { ids.push(id) }
+  }
+
+  ids.sorted_by(id => (-Int(saves[id].change_number), id.length.note_count, id.seed))
 }

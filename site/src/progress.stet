@@ -10,7 +10,8 @@ pub data SavedWord { start: Int, spelling: Text }
 SavedWord is Json
 
 // `listens` counts how often the player has listened at the door for each word, and `peeks` how
-// often they've opened the songbook. The answer is the lyric that makes par.
+// often they've opened the songbook. The answer is the lyric that makes par. The tune whose words
+// changed last has the highest `change_number`, which doesn't depend on the clock being right.
 pub data Progress {
   words: List<SavedWord> = [],
   listens: Map<Text, u32> = Map(),
@@ -18,6 +19,7 @@ pub data Progress {
   has_seen_answer: Bool = false,
   best: SavedFinish? = none,
   was_finished_on_its_day: Bool = false,
+  change_number: u32 = 0,
 }
 
 Progress is Json { is_saved = true }

@@ -73,7 +73,8 @@ pub helper saved_tunes(on.outside_change) {
     had_failed = @entries.any((_, entry) => not entry.is_saved)
 
     var progress = get(id)
-    deeds.record(edit progress, id, round, deed)
+    last_change = @entries.map((_, entry) => entry.progress.change_number).max() else 0
+    deeds.record(edit progress, id, round, deed, last_change)
     edit changed = @entries.get_or_insert(save_key(id), Entry { text: none, progress: Progress {} })
     changed.progress = progress
     changed.is_saved = false
