@@ -77,6 +77,8 @@ main:has(.phrase:nth-child(3)) { --room-for-sheet: 40rem }
   .page { padding-inline: 0.4rem }
   .tally { margin-inline: auto }
   .sheet-head, .masthead { justify-content: center }
+  .masthead { column-gap: 0.5rem }
+  .masthead h1 { margin: 0; font-size: 1.1rem }
   .picker button { padding-inline: 0.55rem; font-size: 0.85rem }
   .picker small { display: none }
   .premise { font-size: 0.85rem; text-align: center }

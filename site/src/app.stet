@@ -19,8 +19,8 @@ view Page() {
   <div class="page dark">
     <header class="masthead">
       <h1>"Seven Letters Get Upstairs"</h1>
-      <TunePicker/>
       <GigBookButton/>
+      <TunePicker/>
     </header>
     <main>
       <p class="premise">

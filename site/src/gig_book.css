@@ -1,10 +1,12 @@
 .opener { border: 1px solid var(--lamp); background: var(--lamp); color: var(--ink); font-weight: 700; white-space: nowrap }
 .opener:hover { background: #ffd978 }
 
-/* It's a notebook, with its spine in the red of the basement door. */
+/* It's a notebook, with its spine in the red of the basement door. Its top stays put as months turn. */
 .gig-book {
   width: min(30rem, 96vw);
   max-width: none;
+  max-height: calc(100dvh - 2rem);
+  margin-block: 1rem auto;
   padding: 1rem;
   border: 0;
   border-inline-start: 0.6rem solid #b8423a;
@@ -16,16 +18,20 @@ header { display: flex; align-items: center; justify-content: space-between; gap
 header button { border: 1px solid #cdbf9f; background: #f3e7c9; color: var(--ink) }
 h2 { margin: 0; font: 700 1.5rem var(--font-heading) }
 
-.streaks { display: grid; grid-template-columns: 1fr 1fr; gap: 0.6rem; margin: 0 }
+.streaks { display: grid; grid-template-columns: 1fr 1fr; gap: 0.6rem; margin: 0.6rem 0 0.8rem }
 .streaks div { padding: 0.5rem 0.8rem; border-radius: var(--radius); background: var(--ink) }
 .streaks dt { color: #d9cfe8 }
 .streaks dd { margin: 0; color: var(--lamp); font: 700 1.4rem/1.2 var(--font-heading) }
 
 h3 { margin: 0 0 0.3rem; font: 700 1.1rem var(--font-heading) }
-.nothing { margin: 0; color: #6b5f4b; font-style: italic }
+.nothing { margin: 0.4rem 0 0; color: #6b5f4b; font-style: italic }
 
 ul { margin: 0; padding: 0; list-style: none }
 li { margin: 0; border-top: 1px solid #cdbf9f }
-.tune { display: grid; width: 100%; padding: 0.4rem 0.5rem; text-align: start }
+.tune { display: grid; justify-content: start; gap: 0; width: 100%; padding: 0.4rem 0.5rem; text-align: start }
 .tune:hover { background: #f3e7c9 }
 .tune span { color: #6b5f4b }
+
+@media (max-width: 520px) {
+  .opener { gap: 0.25rem; padding-inline: 0.5rem; font-size: 0.85rem }
+}

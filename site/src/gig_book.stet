@@ -71,14 +71,20 @@ view OtherTunes(on.pick: TuneId) {
       </p>
     }
     <ul>
-      for id in @ids key tune_names.save_key(id) row_height 56 {
-        standing = game.standing_of(id) else continue
-        <li>
-          <button type="button" class="tune plain" on.click={on.pick(id)}>
-            <b>{tune_names.title(id)}</b>" "<span>{standing.describe()}</span>
-          </button>
-        </li>
+      for id in @ids key tune_names.save_key(id) row_height 52 {
+        <OtherTune id={id} on.pick={on.pick(id)}/>
       }
     </ul>
   </section>
+}
+
+// The loop would judge every tune at once if this condition were in it.
+view OtherTune(id: TuneId, on.pick) {
+  if game.standing_of(id) is some(standing) {
+    <li>
+      <button type="button" class="tune plain" on.click={on.pick()}>
+        <b>{tune_names.title(id)}</b>" "<span>{standing.describe()}</span>
+      </button>
+    </li>
+  }
 }

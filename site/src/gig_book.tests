@@ -267,3 +267,25 @@ test "two tabs keep one book, which outlasts a spoiled entry and drops an edited
   first.click("Start over")
   expect first.texts(css(".best p")) == ["Your best: 4 words, 1 over par."]
 }
+
+test "the gig book fits a phone, and the keyboard reaches the end of a long list" {
+  set_time_limit(120s)
+
+  // One of these words fits the first note of any tune.
+  words =
+    ["a", "by", "cry", "do", "he", "of", "go"].map(it => `{"start":0,"spelling":"` + it + `"}`)
+  entries = List.filled_by(40, it => "\"epic-{99_999_960 + it}\":\{\"words\":[{words.join(",")}]}")
+  tab = open_blank_tab()
+  tab.store(:local, "progress", "\{" + entries.join(",") + "}")
+  tab.visit("/")
+  tab.resize(390, 700)
+  tab.click("Gig book")
+  book = tab.bounding_box(css("dialog"))
+  expect book.x >= 0.0 and book.x + book.width <= 390.0 and book.y + book.height <= 700.0
+  expect not tab.overflows_horizontally(css("html, dialog, .day, .tune"))
+  tab.focus("31 December 2026")
+  for _ in 0..40 { tab.press("tab") }
+  expect tab.is_focused("Epic no. 99999999 31 notes left")
+  tab.press("enter")
+  expect tab.texts(css("h2")) == ["Epic no. 99999999"]
+}

@@ -18,19 +18,21 @@ pub type Songbook {
   pub readonly words: List<Word>,
   favorite_count: Size,
   first_by_sound: Map<List<Note>, Int>,
+  most_notes: Size,
 }
   claim every sound, place in @first_by_sound {
     0 <= place < @words.size and @words[place].notes == sound
   }
-  claim every word in @words { @first_by_sound.has(word.notes) }
+  claim every word in @words { @first_by_sound.has(word.notes) and word.notes.size <= @most_notes }
 
 pub fn Songbook.new(take words: List<Word>, favorite_count: Size) -> Songbook {
-  var first_by_sound = Map<List<Note>, Int>()
+  var first_by_sound = Map<List<Note>, Int>(), most_notes: Size = 0
   for place, word in words {
     if not first_by_sound.has(word.notes) { first_by_sound[word.notes] = place }
+    most_notes = max(most_notes, word.notes.size)
   }
 
-  Songbook { words, favorite_count, first_by_sound }
+  Songbook { words, favorite_count, first_by_sound, most_notes }
 }
 
 // The first word for each run of the tune's notes that has one, in the songbook's order. These few
@@ -40,7 +42,7 @@ pub fn Songbook.shortlist(self, tune: [Note]) -> List<Word> {
 
   var places = List<Int>()
   for start in 0..tune.size {
-    for end in start + 1..=tune.size {
+    for end in start + 1..=min(start + @most_notes, tune.size) {
       if @first_by_sound.get(tune[start..end]) is some(place) { places.push(place) }
     }
   }
