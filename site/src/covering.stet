@@ -24,7 +24,9 @@ pub fn fits(word: Word, tune: [Note], start: Int) -> Bool {
 pub spec fn stands_in_for(shortlist: [Word], listed: [Word], tune: [Note]) -> Bool {
   (every word in shortlist { listed.has(word) }) and every word in listed {
     every start in 0..tune.size {
-      if fits(word, tune, start) { any other in shortlist { other.notes == word.notes } }
+      if fits(word, tune, start) {
+        any other in shortlist { other.notes == word.notes }
+      }
     }
   }
 }

@@ -52,9 +52,7 @@ task follow_tune {
   if router.arrival == :pushed { play_tune() } else { player.stop() }
 }
 
-pub fn standing_of(tune: TuneId) -> Standing? {
-  Standing.of(@book, tune, try @all_saved.get(tune))
-}
+pub fn standing_of(tune: TuneId) -> Standing? { Standing.of(@book, tune, try @all_saved.get(tune)) }
 
 pub fn play_tune() {
   score = if @lyric is some(words) {

@@ -54,6 +54,7 @@ pub fn other_tunes(saves: Map<TuneId, Progress>) -> List<TuneId> {
         and saves.get(id) is some(saved)
         and (saved.best is not none or saved.words.size > 0))
   }
+
   claim every later in 1..result.size {
     saves[result[later - 1]].change_number >= saves[result[later]].change_number
   }

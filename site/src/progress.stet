@@ -102,7 +102,8 @@ pub fn Progress.finish_with(self, lyric: [Word]) -> Finish {
   Finish { lyric, hint_count: @hint_count(), has_seen_answer: @has_seen_answer }
 }
 
-// A finished sheet stands in for a best that's missing, as in an older save, or that's been spoiled.
+// A finished sheet stands in for a best that's missing, as in an older save, or that's been
+// spoiled.
 pub fn Progress.checked_best(self, listed: [Word], tune: [Note]) -> Finish? {
   require not tune.is_empty()
   claim if result is some(best) { is_covering(best.lyric, listed, tune) }

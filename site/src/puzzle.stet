@@ -66,8 +66,13 @@ fn write_draft(favorites: [Word], note_count: Int, edit rng: Rng) -> Draft {
 
   var lyric = List<Word>(), notes = List<Note>()
   while notes.size != note_count {
-    choices = favorites.filter(word => suits(word, note_count - notes.size))
-    word = choices[rng.below(choices.size)]
+    // Listing the words themselves would copy them all, which takes several times as long.
+    var choices = List<Int>()
+    for place, favorite in favorites {
+      if suits(favorite, note_count - notes.size) { choices.push(place) }
+    }
+
+    word = favorites[choices[rng.below(choices.size)]]
     notes.extend(word.notes)
     lyric.push(word)
   }

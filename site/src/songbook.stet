@@ -23,7 +23,9 @@ pub type Songbook {
   claim every sound, place in @first_by_sound {
     0 <= place < @words.size and @words[place].notes == sound
   }
-  claim every word in @words { @first_by_sound.has(word.notes) and word.notes.size <= @most_notes }
+  claim every word in @words {
+    @first_by_sound.has(word.notes) and word.notes.size <= @most_notes
+  }
 
 pub fn Songbook.new(take words: List<Word>, favorite_count: Size) -> Songbook {
   var first_by_sound = Map<List<Note>, Int>(), most_notes: Size = 0

@@ -1,4 +1,5 @@
-// How a tune is known in an address, in a save and on the page. A day's tune has its date for a seed.
+// How a tune is known in an address, in a save and on the page. A day's tune has its date for a
+// seed.
 import time { Date, YearMonth, month_names }
 import ./puzzle { Length, Seed, TuneId }
 
