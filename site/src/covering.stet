@@ -136,3 +136,29 @@ proof fn no_covering_is_shorter(
     no_covering_is_shorter(listed, tune, routes, other[1..], start + other[0].notes.size)
   }
 }
+
+// Each word of a covering can be swapped for the shortlist's word with the same notes.
+pub proof fn shortlist_covers(
+  shortlist: [Word],
+  listed: [Word],
+  tune: [Note],
+  lyric: [Word],
+  start: Int,
+) {
+  require stands_in_for(shortlist, listed, tune), 0 <= start <= tune.size
+  require is_covering(lyric, listed, tune[start..])
+
+  spec swapped = stand_ins(shortlist, lyric)
+  claim is_covering(swapped, shortlist, tune[start..]) and swapped.size == lyric.size
+
+  if lyric.size > 0 {
+    prove heard(lyric) == lyric[0].notes + heard(lyric[1..])
+    prove fits(lyric[0], tune, start)
+    shortlist_covers(shortlist, listed, tune, lyric[1..], start + lyric[0].notes.size)
+    prove swapped == [swapped[0]] + stand_ins(shortlist, lyric[1..])
+  }
+}
+
+pub spec fn stand_ins(shortlist: [Word], lyric: [Word]) -> [Word] {
+  lyric.map(word => shortlist.first_where(other => other.notes == word.notes) else word)
+}

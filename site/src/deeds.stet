@@ -13,27 +13,29 @@ pub fn record(edit progress: Progress, id: TuneId, round: Round, deed: Deed, las
   spec before = round.best(old progress)
 
   // No deed loses a best, or makes it worse.
-  claim if before is some(was) {
-    round.best(progress) is some(now)
+  claim if before is some(was) and round.best(progress) returns after {
+    after is some(now)
       and now.lyric.size <= was.lyric.size
       and (was.has_seen_answer or not now.has_seen_answer)
   }
 
   // A finish is the best if it's the first, or has fewer words and isn't the first with the answer
   // seen. Nothing else changes the best, not even its hints or its mark.
-  claim if deed is :finished(_) and round.lyric() is some(lyric) {
-    if before is some(was)
-        and (lyric.size >= was.lyric.size
-          or (old progress.has_seen_answer and not was.has_seen_answer)) {
-      round.best(progress) == was
+  claim if round.best(progress) returns after {
+    if deed is :finished(_) and round.lyric() is some(lyric) {
+      if before is some(was)
+          and (lyric.size >= was.lyric.size
+            or (old progress.has_seen_answer and not was.has_seen_answer)) {
+        after == was
+      } else {
+        after is some(now)
+          and now.lyric == lyric
+          and now.hint_count == (old progress).hint_count()
+          and now.has_seen_answer == old progress.has_seen_answer
+      }
     } else {
-      round.best(progress) is some(now)
-        and now.lyric == lyric
-        and now.hint_count == (old progress).hint_count()
-        and now.has_seen_answer == old progress.has_seen_answer
+      before is none or after == before
     }
-  } else {
-    before is none or round.best(progress) == before
   }
 
   // Only a finish on the tune's own day makes that day count, and nothing takes that back.

@@ -42,7 +42,23 @@ pub fn SavedFinish.checked(self, listed: [Word], tune: [Note]) -> Finish? {
   }
 
   var lyric = List<Word>()
-  for spelling in @lyric { lyric.push(try look_up(listed, spelling)) }
+  for index, spelling in @lyric {
+    invariant lyric.size == index
+    invariant every original: Finish {
+      if is_covering(original.lyric, listed, tune) and original.saved() == self {
+        lyric == original.lyric[..index]
+      }
+    }
+
+    lyric.push(try look_up(listed, spelling))
+  }
+
+  prove every original: Finish {
+    if is_covering(original.lyric, listed, tune) and original.saved() == self {
+      original.lyric.size == lyric.size and original.lyric == lyric
+    }
+  }
+
   if lyric.flat_map(word => word.notes) != tune { return none }
   Finish { lyric, hint_count: @hint_count, has_seen_answer: @has_seen_answer }
 }

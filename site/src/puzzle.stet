@@ -1,7 +1,7 @@
 // Writes a melody from a seed. The band strings listed words together and keeps only their notes,
 // so there's always a way to cover it.
 import random { Rng }
-import ./covering { fewest_words, is_covering }
+import ./covering { fewest_words, is_covering, shortlist_covers, stand_ins }
 import ./songbook { Songbook }
 import ./words { Note, Word }
 
@@ -37,9 +37,20 @@ pub fn compose(book: Songbook, id: TuneId) -> Puzzle {
   draft = best_draft(book.favorites(), id)
 
   // Other words may cover the notes in fewer than the band used.
-  par_lyric = fewest_words(book.shortlist(draft.notes), draft.notes)
+  shortlist = book.shortlist(draft.notes)
+  par_lyric = fewest_words(shortlist, draft.notes)
+  prove every other: List<Word> {
+    if is_covering(other, book.words, draft.notes) {
+      par_lyric is some(best) and best.size <= other.size
+    }
+  } by {
+    if is_covering(other, book.words, draft.notes) {
+      shortlist_covers(shortlist, book.words, draft.notes, other, 0)
+    }
+  }
 
   // The draft is itself a covering, so the search can't come back with nothing.
+  prove is_covering(draft.lyric, book.words, draft.notes)
   prove par_lyric is not none
   Puzzle { notes: draft.notes, par_lyric: par_lyric else never }
 }

@@ -1,6 +1,6 @@
 // One tune, its par and the player's sheet. The page keeps them in one value, so that the rules
 // that tie them to the songbook hold whatever a handler does.
-import ./covering { first_note, fits, is_covering }
+import ./covering { first_note, fits, heard, is_covering }
 import ./entry { Verdict }
 import ./finish { Finish }
 import ./hints { Plan, plan_for }
@@ -93,10 +93,21 @@ pub fn Round.bring_back(edit self, saved: Progress) {
 
   best = @best(saved) else return
   var sheet = Sheet(@puzzle.notes), start = 0
-  for word in best.lyric {
+  for index, word in best.lyric {
+    invariant start == first_note(best.lyric, index)
+    invariant every done, kept in best.lyric[..index] {
+      sheet.starts.get(first_note(best.lyric, done)) == some(some(kept))
+        and first_note(best.lyric, done) + kept.notes.size <= start
+    }
+
+    prove best.lyric == best.lyric[..index] + [word] + best.lyric[index + 1..]
+    prove heard(best.lyric)
+      == heard(best.lyric[..index]) + word.notes + heard(best.lyric[index + 1..])
+    prove fits(word, @puzzle.notes, start)
     _ = sheet.place(word, start)
     start += word.notes.size
   }
 
+  proof finishes_with(sheet, best.lyric)
   @sheet = sheet
 }

@@ -1,5 +1,5 @@
 // The built-in list of words.
-import ./covering { stands_in_for }
+import ./covering { fits, stands_in_for }
 import ./endings { with_ending, with_ing, with_s }
 import ./words { Note, Word }
 
@@ -44,12 +44,32 @@ pub fn Songbook.shortlist(self, tune: [Note]) -> List<Word> {
 
   var places = List<Int>()
   for start in 0..tune.size {
+    invariant every from in 0..start {
+      every to in from + 1..=min(from + @most_notes, tune.size) {
+        if @first_by_sound.get(tune[from..to]) is some(place) { places.has(place) }
+      }
+    }
+
+    spec earlier = places
     for end in start + 1..=min(start + @most_notes, tune.size) {
+      invariant every place in earlier { places.has(place) }
+      invariant every to in start + 1..end {
+        if @first_by_sound.get(tune[start..to]) is some(place) { places.has(place) }
+      }
+
       if @first_by_sound.get(tune[start..end]) is some(place) { places.push(place) }
     }
   }
 
-  places.sorted().map(place => @words[place])
+  places.sort()
+  shortlist = places.map(place => @words[place])
+  prove every word in @words {
+    every start in 0..tune.size {
+      if fits(word, tune, start) { shortlist.has(@words[@first_by_sound[word.notes]]) }
+    }
+  }
+
+  shortlist
 }
 
 // The silliest words, from which the band writes its tunes.

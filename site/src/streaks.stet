@@ -56,9 +56,27 @@ fn longest_run(days: Set<Int>) -> Int {
 
   var longest = 0
   for day in days {
+    invariant every end in days {
+      _rest.has(end) or days.has(end + 1) or not is_run(days, end, longest + 1)
+    }
+
     // Each run is counted once, from its end.
     if not days.has(day + 1) { longest = max(longest, run_to(days, day)) }
   }
 
+  prove every end: Int { not is_run(days, end, longest + 1) } by {
+    no_run_is_longer(days, longest, end)
+  }
+
   longest
+}
+
+// A run that's too long would still be too long where it ends.
+proof fn no_run_is_longer(days: Set<Int>, longest: Int, day: Int) {
+  require longest >= 0
+  require every end in days { days.has(end + 1) or not is_run(days, end, longest + 1) }
+  decreases days.count(it => it > day)
+  claim not is_run(days, day, longest + 1)
+
+  if days.has(day + 1) { no_run_is_longer(days, longest, day + 1) }
 }
