@@ -43,19 +43,19 @@ fn Entry.save(edit self, key: Str) {
 
 pub helper saved_tunes(on.outside_change) {
   // This is never written. A tune is read from it until it has an entry of its own.
-  live older = storage.slot(
-    "progress",
-    Map<Text, Progress>(),
-    from_text: older_save.read,
-    on.outside_change: on.outside_change(),
-  )
-
+  live older = storage.slot("progress", Map<Text, Progress>(), from_text: older_save.read)
   var entries = refreshed(Map())
 
-  live _other_tabs = storage.watch(prefix, on.outside_change: {
-    @entries = refreshed(@entries)
+  // This hears the older save's key too, which a tab that has the older page may still write.
+  live _other_tabs = storage.watch("progress", on.outside_change: {
+    read_again()
     on.outside_change()
   })
+
+  fn read_again() {
+    @older.read_again()
+    @entries = refreshed(@entries)
+  }
 
   pub fn get(id: TuneId) -> Progress {
     @entries.get(save_key(id))?.progress else @older.value.get(save_key(id)) else Progress {}
@@ -68,8 +68,7 @@ pub helper saved_tunes(on.outside_change) {
 
   // Adds to the newest that's saved, even if this tab hasn't heard of it yet.
   pub fn record(id: TuneId, round: Round, deed: Deed) {
-    @older.read_again()
-    @entries = refreshed(@entries)
+    read_again()
     had_failed = @entries.any((_, entry) => not entry.is_saved)
 
     var progress = get(id)

@@ -65,3 +65,18 @@ test "full storage gets one notice, and what was missed is saved once there's ro
   tab.type("Your word", "bed ")
   expect inked_at(tab, "/?tune=1") == "FEWGLAD" and inked_at(tab, "/") == "BED"
 }
+
+test "a word stays on the sheet when saving it finds that the older page has played" {
+  tab = open_tab("/?tune=1")
+  tab.store(:local, "progress", `{"single-1":{"peeks":1},"single-2":{}}`, is_heard: false)
+  tab.type("Your word", "lifeguard ")
+  expect tab.texts(css(".inked")).size == 5
+  tab.type("Your word", "defrosted bacon bullfrog ")
+  expect tab.texts(css(".result strong")) == ["4 words, right on par, with 1 hint."]
+}
+
+test "the sheet follows the older page, on a tune that only it has played" {
+  tab = open_tab("/?tune=1")
+  tab.store(:local, "progress", `{"single-1":` + few + "}")
+  expect tab.texts(css(".inked")) == ["F", "Ew"]
+}
