@@ -42,16 +42,7 @@ pub fn SavedFinish.checked(self, listed: [Word], tune: [Note]) -> Finish? {
   }
 
   var lyric = List<Word>()
-  for index, spelling in @lyric {
-    invariant lyric.size == index
-    invariant every original: Finish {
-      if is_covering(original.lyric, listed, tune) and original.saved() == self {
-        lyric == original.lyric[..index]
-      }
-    }
-
-    lyric.push(try look_up(listed, spelling))
-  }
+  for spelling in @lyric { lyric.push(try look_up(listed, spelling)) }
 
   prove every original: Finish {
     if is_covering(original.lyric, listed, tune) and original.saved() == self {

@@ -51,7 +51,6 @@ pub fn compose(book: Songbook, id: TuneId) -> Puzzle {
 
   // The draft is itself a covering, so the search can't come back with nothing.
   prove is_covering(draft.lyric, book.words, draft.notes)
-  prove par_lyric is not none
   Puzzle { notes: draft.notes, par_lyric: par_lyric else never }
 }
 

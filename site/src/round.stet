@@ -101,8 +101,6 @@ pub fn Round.bring_back(edit self, saved: Progress) {
     }
 
     prove best.lyric == best.lyric[..index] + [word] + best.lyric[index + 1..]
-    prove heard(best.lyric)
-      == heard(best.lyric[..index]) + word.notes + heard(best.lyric[index + 1..])
     prove fits(word, @puzzle.notes, start)
     _ = sheet.place(word, start)
     start += word.notes.size

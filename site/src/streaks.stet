@@ -56,10 +56,6 @@ fn longest_run(days: Set<Int>) -> Int {
 
   var longest = 0
   for day in days {
-    invariant every end in days {
-      _rest.has(end) or days.has(end + 1) or not is_run(days, end, longest + 1)
-    }
-
     // Each run is counted once, from its end.
     if not days.has(day + 1) { longest = max(longest, run_to(days, day)) }
   }
