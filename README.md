@@ -39,7 +39,7 @@ Whenever the sheet isn't that lyric, the page shows your best, and **Bring it ba
 Looking at it is no hint.
 
 - **The streak** is the run of days that ends today, or yesterday if today doesn't count yet. A day counts if its tune was finished on that very day, by your calendar at that moment, however well. Catching up, or playing ahead by address, doesn't count. The longest run is shown too.
-- **The calendar** pages back from this month, and its weeks begin on Monday. A day is marked "par" if its best is on par with the answer unseen, "finished" if it has any other best, and else "begun" if its sheet has words. Press a day to open its tune. Days after today have no mark, and can't be pressed.
+- **The calendar** pages back from this month, and its weeks begin on Monday. A day is marked "par" if its best is on par with the answer unseen, "finished" if it has any other best, and else "begun" if its sheet has words. Press a day to open its tune. Tab and the arrows move between days. Days after today have no mark, and can't be pressed.
 - **The list** has every other tune that has a best or any words, with its best or else the notes that are left. The one whose words changed last comes first. Those from older saves come last: jingles, then singles, then epics, each from the lowest number up.
 
 These must always hold:
@@ -50,8 +50,9 @@ These must always hold:
 
 ## Saves
 
-- In a save from before the gig book, a finished sheet is that tune's best, with the hints and mark that it has. It doesn't count for a streak.
-- An entry that can't be read costs only its own tune, which starts afresh with no notice.
+- Each tune has its own entry in the browser's local storage, under a key such as `progress/single-20270108`. A save from before the gig book, which has them all under `progress`, is left as it is. A tune is read from there until it's next played.
+- In such a save, a finished sheet is that tune's best, with the hints and mark that it has. It doesn't count for a streak.
+- An entry that can't be read costs only its own tune, which starts afresh with no notice. If that's a day's tune, the day no longer counts for a streak. The old text is kept, under `progress.unread/` and the tune's name once it's played again, or in the older save.
 - A saved best that isn't a covering is dropped. If the sheet is finished, that takes its place. The day still counts for a streak if it did before.
 
 ## Limits
@@ -59,6 +60,8 @@ These must always hold:
 - Erasing has no Undo. Start over, Erase and Backspace act at once, and are saved. Backspace takes the word at or before the cursor, which may not be the last one typed.
 - Hints and "the best you can do" leave the words where they are. A later word that moves them may do better: on Single no. 1, with FEW on note 8 and GLAD on note 3, the line says 7 words, and it can be finished in 5.
 - After midnight, the bare address opens the new day's tune, and yesterday's words are kept.
+- A browser has no lock on its storage, so if two tabs save the same tune within a few milliseconds, one save may be lost. While storage is full, the page says so, and what it couldn't save lasts until a reload, or until another tab saves that tune.
+- The page from before the gig book, in a tab that's still open or after a rollback, sees only the older save. It can't harm a tune that has been played since, but its Start over still loses the finish of one that hasn't.
 
 ## The rules
 
@@ -82,18 +85,25 @@ These are proved, for any list of words. The proofs say that an answer is right,
 | "The best you can do" is the size of a lyric that keeps the player's words where they are, and no way to finish with them there is shorter. Each gap's words are the fewest that cover it. | hints.stet |
 | The songbook offers every listed word that fits at a note, and no others. | hints.stet |
 | The words that are saved from a sheet load as they were. No list of saved words can crash the loading, and no saved count can overflow as it's added to. | progress.stet |
+| A finish becomes the best by just the rule above. No word, hint, erasing or look at the answer changes a best otherwise, or loses it, even one that's only an older save's finished sheet. | deeds.stet |
+| Whatever the save holds, a best covers its own tune with listed words, and its par is the true fewest, both under the sheet and in the gig book. A best that was saved loads as it was, and Bring it back gives just that lyric. | finish.stet, round.stet, gigs.stet |
+| A tune is a day's just when it's a single whose number is that date, in eight digits. | tune_names.stet |
+| A day comes to count just when a finish of its tune is recorded with that date, and no play takes that back. The streak is the whole run of such days that ends today, or else yesterday, and the longest is a run that none is longer than. | deeds.stet, streaks.stet |
+| The list's rows are drawn from just the tunes that aren't a day's and have a saved best or words, in the order of their change numbers. | gigs.stet |
 
 The proofs stop short of the page and the sound. These are only tested:
 
 - that each key and button makes the right call, through game.stet and round.stet, and all that the page shows. game.tests plays eight tunes against a plain model, and reads back the words, par, the door, the hints and "You can still make par" after each move;
+- which moves are recorded as a finish, and with what date, and that each is added to the newest save. deeds.tests plays two tabs over two days against a plain model, and reads back the bests, the marks and the streaks;
+- the calendar and its marks, the notes left, the numbering of changes, the order of older saves, and leaving out a row whose saved words are all dropped;
 - how ties in placing a word are settled. landing.tests plays small sheets against a model that tries every arrangement;
-- that typing doesn't lag. test/typing.mjs times each key in the built site, on three crowded epics that were picked to be slow;
+- that typing doesn't lag. test/typing.mjs times each key in the built site, on three crowded epics that were picked to be slow. test/gig_book.mjs times typing, opening the gig book and turning a month, with three years of days and a thousand epics saved;
 - which presses choose a note, what stays in the field, where the focus goes, and ", answer seen";
 - that the built-in list lets the band finish writing any tune, and has a word for each note alone, so that a hint can fill any gap. The page would panic if either were false;
 - that a seed's tune doesn't change, which is checked for 300 of them;
 - which tune is today's, and that Back and Forward find the same tunes on a later day;
 - lower-casing what's typed, which gap a hint is about, and the wording of each message;
-- the browser's storage: reloads, two tabs, full storage and damaged text;
+- the browser's storage: reloads, two tabs, full storage, older saves and damaged text;
 - the sound, including each note's pitch and timing, and all of the song that plays once the door is open. Tests measure the samples, and read the saved WAV file back. test/listen.mjs records what the built site sends to Chromium's speakers, and checks a key, the tune, the song's solo, Stop and Mute. Nobody has yet judged it by ear.
 
 ## Choices that the brief left open
@@ -106,6 +116,6 @@ The proofs stop short of the page and the sound. These are only tested:
 
 ## The code
 
-It's all in site/src. The rules are in the files above, and round.stet ties them into the one value that the page plays on. layout.stet is the search that makes room, and proofs/ has the lemmas about it. The state is in game.stet, tunes.stet and player.stet, and the views start at app.stet. scene/ draws the house and the band. audio/ turns a lyric into samples with plain functions, and only its speaker.stet touches the browser.
+It's all in site/src. The rules are in the files above, and round.stet ties them into the one value that the page plays on. layout.stet is the search that makes room, and proofs/ has the lemmas about it. The state is in game.stet, tunes.stet and player.stet, saves.stet keeps it in the browser, every change to a save goes through deeds.stet, and the views start at app.stet. scene/ draws the house and the band. audio/ turns a lyric into samples with plain functions, and only its speaker.stet touches the browser.
 
-Of Stet's parts, the page uses the look, icons, dialog and toasts. It leaves out combobox, since suggesting words as you type would solve the puzzle, and tabs, since the buttons at the top make new tunes and don't switch between panels.
+Of Stet's parts, the page uses the look, icons, dialog and toasts. It leaves out combobox, since suggesting words as you type would solve the puzzle, and tabs, since the buttons at the top make new tunes and don't switch between panels. The gig book leaves out data_table, since its list has one fixed order and each row is a single button. A table would also need every row's result at once, which takes seconds for a thousand tunes, where a loop with `row_height` judges only those in sight. The calendar is written by hand, since this copy of Stet has no date_picker.

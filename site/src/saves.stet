@@ -1,5 +1,5 @@
 // Keeps each tune's progress under a key of its own in the browser. So a damaged entry costs one
-// tune, a word takes no longer to save as tunes pile up, and a tab writes only the tune it's on.
+// tune, and a word rewrites only its own tune's entry, however many there are.
 import json
 import storage
 import widgets/toasts
