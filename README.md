@@ -18,6 +18,20 @@ It's written in Stet, whose pages are experimental. It has only been tried in Ch
 - When you've finished, you can save the song as a WAV file, or copy a challenge for a friend.
 - If you finish over par, you can look at a lyric that makes par. From then on, that tune's result ends ", answer seen", even after Start over.
 
+## British spelling
+
+The band takes both spellings of a word, such as FLAVOR and FLAVOUR, with the same endings, and one lyric may mix them. The **British spelling** box, below the sheet, says which the band itself uses: in hints, in the Songbook, and in the lyric that makes par. It's clear at first, for American. The browser remembers it, for every tune and tab.
+
+- A change shows at once, and is no hint. A hint stays on the same word, with as many thumps made out, so `Y·DE·ED` becomes `Y·DE··ED`.
+- Your own words stay as you typed or picked them: on the sheet, in the song, and in a best.
+- Some pairs play different notes, such as GRAY and GREY, or LASAGNA and LASAGNE. There the tune decides: a hint and the par lyric keep the spelling that plays its notes, and the Songbook lists the one that fits.
+- Where both spellings fit at the cursor, the Songbook lists only the box's. That's so even if one covers more notes, as DOUGHNUT does than DONUT. The other can still be typed.
+
+These must always hold:
+
+- Every word that was accepted before there was a box still is, and the box never changes whether a typed word is accepted.
+- Ticking or clearing the box changes no tune, par, sheet, best or count of hints.
+
 ## Where a word goes
 
 An accepted word is placed by the first of these that applies. The preview shows that place, and the line under the field names the words that will move or be replaced.
