@@ -54,6 +54,12 @@ test "each listen at the door, and each look in the songbook, counts as a hint" 
 
 fn result_in(tab: BrowserTab) -> Text { tab.texts(css(".result strong"))[0] }
 
+test "WELFARE and SHOULD can be sung" {
+  tab = open_tab("/?tune=79&length=jingle")
+  tab.type("Your word", "A RED WELFARE SHOULD ")
+  expect result_in(tab) == "4 words, 2 over par."
+}
+
 test "reading the answer stays in that tune's result and its challenge" {
   tab = open_tab("/?tune=1")
   tab.click("Hint")

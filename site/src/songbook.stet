@@ -12,6 +12,10 @@ const adjectives: Str = embed "vocabulary/adjectives.txt"
 const irregular_verbs: Str = embed "vocabulary/irregular_verbs.txt"
 const others: Str = embed "vocabulary/others.txt"
 
+// These take no endings either. Listens are saved under the hinted word, so a new word goes after
+// all the old ones, where it can't take the hint from one that has the same notes.
+const latecomers: Str = embed "vocabulary/latecomers.txt"
+
 // Every word that counts. Hints and par lyrics prefer the earlier ones, so the favorites come
 // first, and plain forms come before those with endings.
 pub type Songbook {
@@ -87,6 +91,7 @@ fn all_words() -> List<Word> {
   }
 
   for spelling in with_endings() { spellings.add(spelling) }
+  for spelling in latecomers.words() { spellings.add(spelling) }
 
   var listed = List<Word>()
   for spelling in spellings {

@@ -1,4 +1,6 @@
-import ./helpers { word }
+import codec
+import sha256
+import ./helpers { word, words_in, written }
 import ./words { Note }
 
 test "the songbook has over 12,000 different words, all in plain lower case" {
@@ -15,6 +17,20 @@ test "it has words with their endings, and doesn't invent a past tense" {
   }
 
   expect not listed.has(word("feeded"))
+}
+
+// Saved sheets need the words, and saved hints need their order.
+test "the 15,721 words from before British spelling are still listed first, in their order" {
+  expect codec.hex(sha256.sha256(written(all_words()[..15_721])))[..16] == "dc4873f679c6a119"
+}
+
+test "it has the everyday words that were once refused" {
+  listed = all_words()
+  everyday = """
+    should aced cede fazed threaded welfare warfare affordable credible geared surfaced endings
+    leafing
+    """
+  expect words_in(everyday).filter(it => not listed.has(it)) == []
 }
 
 test "each note has a word to itself, so no gap is a dead end" {

@@ -1,0 +1,1 @@
+aced affordable cede credible endings fazed geared leafing should surfaced threaded warfare welfare
