@@ -1,0 +1,73 @@
+import ./helpers { words_in }
+import ./songbook { Songbook }
+
+fn listed_spellings() -> Set<Text> { Set.of(Songbook.built_in().words.map(word => word.spelling)) }
+
+// The start of a word in each spelling, and the endings that the American one already had.
+const asked_for = [
+  ("behavior", "behaviour", ",s"),
+  ("cancel", "cancell", "ed,ing"),
+  ("catalog", "catalogue", ",s"),
+  ("center", "centre", ",s"),
+  ("color", "colour", ",s,ed,ing,ful"),
+  ("defense", "defence", ",s"),
+  ("donut", "doughnut", ",s"),
+  ("favorite", "favourite", ",s"),
+  ("fiber", "fibre", ",s"),
+  ("flavor", "flavour", ",s"),
+  ("gray", "grey", ",er,est"),
+  ("harbor", "harbour", ",s"),
+  ("lasagna", "lasagne", ",s"),
+  ("license", "licence", ",s"),
+  ("mold", "mould", ",s,ed,ing,y,ier,iest"),
+  ("mustache", "moustache", ",s"),
+  ("neighbor", "neighbour", ",s"),
+  ("omelet", "omelette", ",s"),
+  ("organiz", "organis", "e,es,ed,ing"),
+  ("program", "programme", ",s"),
+  ("pajamas", "pyjamas", ""),
+  ("realiz", "realis", "e,es,ed,ing"),
+  ("theater", "theatre", ",s"),
+  ("yodel", "yodell", "ed,ing"),
+  ("yogurt", "yoghurt", ",s"),
+]
+
+test "each word that the owner asked for is paired, with all of its endings" {
+  known = pairs()
+  for (american, british, endings) in asked_for {
+    for ending in endings.split(',') {
+      expect known.has(Pair { american: "{american}{ending}", british: "{british}{ending}" })
+    }
+  }
+}
+
+test "both spellings of each pair are listed, and neither is in another pair" {
+  listed = listed_spellings()
+  var seen = Set<Text>()
+  for pair in pairs() {
+    for spelling in [pair.american, pair.british] {
+      expect listed.has(spelling) and not seen.has(spelling)
+      seen.add(spelling)
+    }
+  }
+}
+
+test "no listed form of a paired word is left without its own pair" {
+  listed = listed_spellings()
+  american = pairs().map(pair => pair.american)
+  var unpaired = List<Text>()
+  for spelling in american {
+    for ending in ["s", "d", "ed", "ing", "er", "est", "y", "ful"] {
+      form = "{spelling}{ending}"
+      if listed.has(form) and not american.has(form) { unpaired.push(form) }
+    }
+  }
+
+  expect unpaired == []
+}
+
+test "no British spelling is made up" {
+  listed = listed_spellings()
+  made_up = words_in("doctour errour capsise sise numbre cancell yodells centreed evapourate")
+  expect made_up.filter(word => listed.has(word.spelling)) == []
+}
