@@ -8,6 +8,7 @@ import ./gig_book { GigBookButton }
 import ./player
 import ./scene/band { Band }
 import ./scene/house { House }
+import ./spelling_box { SpellingBox }
 import ./staff { Staff }
 import ./tunes { TunePicker }
 import ./word_form { WordForm }
@@ -59,6 +60,7 @@ view Page() {
         }
         <BestLine/>
       </section>
+      <SpellingBox on.pointer_change={word_form.focus()}/>
     </main>
     <ToastList/>
   </div>

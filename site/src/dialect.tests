@@ -1,4 +1,4 @@
-import ./helpers { words_in }
+import ./helpers { words_in, written }
 import ./songbook { Songbook }
 
 fn listed_spellings() -> Set<Text> { Set.of(Songbook.built_in().words.map(word => word.spelling)) }
@@ -70,4 +70,13 @@ test "no British spelling is made up" {
   listed = listed_spellings()
   made_up = words_in("doctour errour capsise sise numbre cancell yodells centreed evapourate")
   expect made_up.filter(word => listed.has(word.spelling)) == []
+}
+
+test "a word is respelled only if that keeps its notes" {
+  listed = Songbook.built_in().words
+  mixed = words_in("color colour center centre gray grey lasagna defence donut doughnut doctor")
+  expect written(mixed.map(word => Dialect.british().respelled(listed, word)))
+    == "colour colour centre centre gray grey lasagna defence donut doughnut doctor"
+  expect written(mixed.map(word => Dialect.american().respelled(listed, word)))
+    == "color color center center gray grey lasagna defence donut doughnut doctor"
 }

@@ -44,7 +44,7 @@ pub view Finale(lyric: [Word]) {
       // This starts shut, so any toggle means that it's been open, even by a search of the page.
       <details on.toggle={game.mark_answer_seen()}>
         <summary>"Show a lyric that makes par"</summary>
-        <p>{game.puzzle.par_lyric.map(word => word.shouted()).join(" ")}</p>
+        <p>{game.answer.map(word => word.shouted()).join(" ")}</p>
       </details>
     }
   </div>

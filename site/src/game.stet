@@ -13,6 +13,7 @@ import ./puzzle { TuneId }
 import ./round { Round }
 import ./saves { saved_tunes }
 import ./songbook { Songbook }
+import ./spelling_box
 import ./tunes
 import ./words { Word }
 
@@ -30,6 +31,7 @@ pub live style = Style.for_seed(@id.seed)
 pub live sheet = @round.sheet
 pub live lyric = @round.lyric()
 pub live best = @round.best(@saved)
+pub live answer = @round.answer(spelling_box.dialect)
 
 // What's in the field, and why it was last refused.
 pub var typed = ""
@@ -179,11 +181,12 @@ live hinted_word = @hinted_gap.map(gap => gap.best[0])
 pub live hint = overheard()
 pub live has_more_to_hear = @hint?.contains("·") else true
 
-// The first listen gives the word's shape, and each one after that gives a letter.
+// The first listen gives the word's shape, and each one after that gives a letter. Listens are
+// counted under the plan's spelling, which the box doesn't change, so both spellings share them.
 fn overheard() -> Text? {
   word = try @hinted_word
   listens = try @saved.listens.get(word.spelling)
-  muffled(word, made_out: Int(listens) - 1)
+  muffled(spelling_box.dialect.respelled(@book.words, word), made_out: Int(listens) - 1)
 }
 
 pub fn listen_at_door() {

@@ -1,6 +1,7 @@
 // One tune, its par and the player's sheet. The page keeps them in one value, so that the rules
 // that tie them to the songbook hold whatever a handler does.
 import ./covering { first_note, fits, heard, is_covering }
+import ./dialect { Dialect }
 import ./entry { Verdict }
 import ./finish { Finish }
 import ./hints { Plan, plan_for }
@@ -45,6 +46,16 @@ pub fn Round.best(self, saved: Progress) -> Finish? {
   }
 
   saved.checked_best(@book.words, @puzzle.notes)
+}
+
+// The lyric that makes par, as the band spells it.
+pub fn Round.answer(self, dialect: Dialect) -> List<Word> {
+  claim result == @puzzle.par_lyric.map(word => dialect.respelled(@book.words, word))
+
+  // Either way, the player can type it and make par.
+  claim is_covering(result, @book.words, @puzzle.notes) and result.size == @puzzle.par()
+
+  @puzzle.par_lyric.map(word => dialect.respelled(@book.words, word))
 }
 
 pub fn Round.plan(self) -> Plan {
