@@ -44,3 +44,11 @@ pub fn Dialect.respelled(self, listed: [Word], word: Word) -> Word {
   own = look_up(listed, spelling) else return word
   if own.notes == word.notes { own } else { word }
 }
+
+// Leaves out each word that's also there in this side's spelling.
+pub fn Dialect.without_doubles(self, words: [Word]) -> List<Word> {
+  words.filter(word => {
+    spelling = @swaps.get(word.spelling) else return true
+    look_up(words, spelling) is none
+  })
+}

@@ -1,4 +1,4 @@
-import ./helpers { words_in, written }
+import ./helpers { word, words_in, written }
 import ./songbook { Songbook }
 
 fn listed_spellings() -> Set<Text> { Set.of(Songbook.built_in().words.map(word => word.spelling)) }
@@ -79,4 +79,23 @@ test "a word is respelled only if that keeps its notes" {
     == "colour colour centre centre gray grey lasagna defence donut doughnut doctor"
   expect written(mixed.map(word => Dialect.american().respelled(listed, word)))
     == "color color center center gray grey lasagna defence donut doughnut doctor"
+}
+
+// DOUGHNUT can be left out of the Songbook for DONUT, which covers less. Hints use the first word
+// that's listed with the right notes, so that one must never be left out in this way.
+test "leaving out a spelling never empties a shelf, or hides the word that a hint gives" {
+  listed = Songbook.built_in().words
+  paired = pairs().flat_map(pair => words_in("{pair.american} {pair.british}"))
+  var checked = List<Word>()
+  for pair in pairs() {
+    both = [word(pair.american), word(pair.british)].sorted_by(it => it.notes.size)
+    (short, long) = (both[0].notes, both[1].notes)
+    if short.size < long.size and long[..short.size] == short { checked.extend(both) }
+  }
+
+  expect checked.has(word("doughnut"))
+  for spelled in checked {
+    expect listed.first_where(it => it.notes == spelled.notes) is some(first)
+      and not paired.has(first)
+  }
 }

@@ -31,6 +31,35 @@ test "either spelling is accepted, and stays as it was typed" {
   expect lyric(tab) == "COLOURFUL FLEABAG"
 }
 
+fn songbook_words(tab: BrowserTab, shelf: Str) -> List<Text> {
+  index = tab.texts(css("dialog h3")).find(shelf) else panic("the songbook has that shelf")
+  tab.texts(css("dialog section:nth-of-type({index + 1}) .small"))
+}
+
+test "the songbook lists one spelling, and a word that's picked keeps it" {
+  tab = open_tab(jingle(443))
+  tab.type("Your word", "BAG ")
+  tab.click("Songbook")
+  expect songbook_words(tab, "E G B") == ["neighbor", "neighbors"]
+  for button in ["Close", box, "Songbook"] { tab.click(button) }
+  expect songbook_words(tab, "E G B") == ["neighbour", "neighbours"]
+  tab.click("neighbour")
+  tab.type("Your word", "RED ")
+  expect result_in(tab) == "3 words, 1 over par, with 2 hints."
+  tab.click(box)
+  expect not tab.is_checked(box) and lyric(tab) == "BAG NEIGHBOUR RED"
+}
+
+test "the songbook follows the box, which stays ticked for another tune" {
+  tab = open_tab(jingle(279))
+  tab.click("Songbook")
+  expect tab.is_visible("colorful") and not tab.is_visible("colourful")
+  for button in ["Close", box, "Songbook"] { tab.click(button) }
+  expect tab.is_visible("colourful") and not tab.is_visible("colorful")
+  tab.visit(jingle(443))
+  expect tab.is_checked(box)
+}
+
 test "a hint and the par lyric follow the box, which is no hint itself" {
   tab = open_tab(jingle(183))
   for button in ["Hint", "Hear more"] { tab.click(button) }
