@@ -47,6 +47,14 @@ pub fn Dialect.respelled(self, listed: [Word], word: Word) -> Word {
 
 // Leaves out each word that's also there in this side's spelling.
 pub fn Dialect.without_doubles(self, words: [Word]) -> List<Word> {
+  claim every word in result {
+    words.has(word) and every own in words { not @prefers(own, word) }
+  }
+
+  claim every word in words {
+    result.has(word) or any own in words { @prefers(own, word) }
+  }
+
   words.filter(word => {
     spelling = @swaps.get(word.spelling) else return true
     look_up(words, spelling) is none

@@ -191,6 +191,10 @@ pub fn shelves_at(listed: [Word], dialect: Dialect, sheet: Sheet, start: Int) ->
   offered = dialect.without_doubles(fitting).sorted_by(word => word.spelling)
   var shelves = List<Shelf>()
   for note_count in reverse 1..sheet.tune.size + 1 {
+    invariant every shelf in shelves {
+      every word in shelf.words { offered.has(word) }
+    }
+
     invariant every word in offered {
       word.notes.size < note_count or any shelf in shelves { shelf.words.has(word) }
     }

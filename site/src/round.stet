@@ -50,7 +50,11 @@ pub fn Round.best(self, saved: Progress) -> Finish? {
 
 // The lyric that makes par, as the band spells it.
 pub fn Round.answer(self, dialect: Dialect) -> List<Word> {
-  claim result == @puzzle.par_lyric.map(word => dialect.respelled(@book.words, word))
+  claim every index, word in @puzzle.par_lyric {
+    (result[index] == word or dialect.prefers(result[index], word)) and every own in @book.words {
+      if dialect.prefers(own, word) and own.notes == word.notes { result[index] == own }
+    }
+  }
 
   // Either way, the player can type it and make par.
   claim is_covering(result, @book.words, @puzzle.notes) and result.size == @puzzle.par()
