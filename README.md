@@ -26,6 +26,7 @@ The band takes both spellings of a word, such as FLAVOR and FLAVOUR, with the sa
 - Your own words stay as you typed or picked them: on the sheet, in the song, and in a best.
 - Some pairs play different notes, such as GRAY and GREY, or LASAGNA and LASAGNE. There the tune decides: a hint and the par lyric keep the spelling that plays its notes, and the Songbook lists the one that fits.
 - Where both spellings fit at the cursor, the Songbook lists only the box's. That's so even if one covers more notes, as DOUGHNUT does than DONUT. The other can still be typed.
+- After a click on the box, typing goes to the field again. After Space, the focus stays on the box.
 
 These must always hold:
 
@@ -97,7 +98,8 @@ These are proved, for any list of words. The proofs say that an answer is right,
 | Words on the sheet never overlap. The lyric is finished just when every note has a word, and then it sounds exactly the tune. | sheet.stet |
 | The sheet only ever has listed words, however they were typed or loaded. So a finished lyric is never under par. | round.stet |
 | "The best you can do" is the size of a lyric that keeps the player's words where they are, and no way to finish with them there is shorter. Each gap's words are the fewest that cover it. | hints.stet |
-| The songbook offers every listed word that fits at a note, and no others. | hints.stet |
+| The songbook offers every listed word that fits at a note, and no others, except that a word which fits in both spellings is there only in the box's. | hints.stet |
+| Respelling a word gives the box's spelling if that's listed and plays the same notes, and otherwise leaves the word alone. Respelled either way, the par lyric is a covering that makes par. | dialect.stet, round.stet |
 | The words that are saved from a sheet load as they were. No list of saved words can crash the loading, and no saved count can overflow as it's added to. | progress.stet |
 | A finish becomes the best by just the rule above. No word, hint, erasing or look at the answer changes a best otherwise, or loses it, even one that's only an older save's finished sheet. | deeds.stet |
 | Whatever the save holds, a best covers its own tune with listed words, and its par is the true fewest, both under the sheet and in the gig book. A best that was saved loads as it was, and Bring it back gives just that lyric. | finish.stet, round.stet, gigs.stet |
@@ -110,6 +112,8 @@ The proofs stop short of the page and the sound. These are only tested:
 - that each key and button makes the right call, through game.stet and round.stet, and all that the page shows. game.tests plays eight tunes against a plain model, and reads back the words, par, the door, the hints and "You can still make par" after each move;
 - which moves are recorded as a finish, and with what date, and that each is added to the newest save. deeds.tests plays two tabs over two days against a plain model, and reads back the bests, the marks and the streaks;
 - the calendar and its marks, the notes left, the numbering of changes, the order of older saves, and leaving out a row whose saved words are all dropped;
+- which words are pairs and which side each is on, that every word from before the box is still listed, and that leaving out a spelling never empties a shelf of the Songbook or hides the word that a hint gives;
+- that the box is remembered, that hints follow it and keep their thumps, and that it leaves the sheet, the best and the count of hints alone. The code that accepts a word is never told of the box;
 - how ties in placing a word are settled. landing.tests plays small sheets against a model that tries every arrangement;
 - that typing doesn't lag. test/typing.mjs times each key in the built site, on three crowded epics that were picked to be slow. test/gig_book.mjs times typing, opening the gig book and turning a month, with three years of days and a thousand epics saved;
 - which presses choose a note, what stays in the field, where the focus goes, and ", answer seen";
@@ -122,14 +126,15 @@ The proofs stop short of the page and the sound. These are only tested:
 
 ## Choices that the brief left open
 
-- The list has about 15,700 words, made from a vocabulary that was written for this page and English's regular endings. No dictionary has checked its spelling. It isn't a full dictionary, and par is the fewest *listed* words.
+- The list has about 15,800 words, made from a vocabulary that was written for this page and English's regular endings. No dictionary has checked its spelling. It isn't a full dictionary, and par is the fewest *listed* words.
+- vocabulary/pairs.txt has 120 pairs of spellings, with each ending written out. Words that are only sometimes spelled differently, such as METER and DISK, aren't paired.
 - A word may be used twice. One with no letter from A to G covers nothing, so it's refused.
-- Melodies are written from vocabulary/favorites.txt, so changing that file changes every seed's tune. Adding to the other files can only lower a par.
+- Melodies are written from vocabulary/favorites.txt, so changing that file changes every seed's tune. Adding to the other files can only lower a par, and a saved best is then measured against the lower one. New words belong in latecomers.txt, where they can't take a hint from an older word with the same notes.
 - A saved word that's unlisted or out of place is dropped, and a count of hints stops at 4,294,967,295.
 - The singer guesses pronunciation from spelling, and often gets it wrong.
 
 ## The code
 
-It's all in site/src. The rules are in the files above, and round.stet ties them into the one value that the page plays on. layout.stet is the search that makes room, and proofs/ has the lemmas about it. The state is in game.stet, tunes.stet and player.stet, saves.stet keeps it in the browser, every change to a save goes through deeds.stet, and the views start at app.stet. scene/ draws the house and the band. audio/ turns a lyric into samples with plain functions, and only its speaker.stet touches the browser.
+It's all in site/src. The rules are in the files above, and round.stet ties them into the one value that the page plays on. layout.stet is the search that makes room, and proofs/ has the lemmas about it. The state is in game.stet, tunes.stet, player.stet and spelling_box.stet, saves.stet keeps it in the browser, every change to a save goes through deeds.stet, and the views start at app.stet. scene/ draws the house and the band. audio/ turns a lyric into samples with plain functions, and only its speaker.stet touches the browser.
 
 Of Stet's parts, the page uses the look, icons, dialog and toasts. It leaves out combobox, since suggesting words as you type would solve the puzzle, and tabs, since the buttons at the top make new tunes and don't switch between panels. The gig book leaves out data_table, since its list has one fixed order and each row is a single button. A table would also need every row's result at once, which takes seconds for a thousand tunes, where a loop with `row_height` judges only those in sight. The calendar is written by hand, since this copy of Stet has no date_picker.
