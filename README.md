@@ -80,43 +80,48 @@ These must always hold:
 
 ## The rules
 
-These are proved, for any list of words. The proofs say that an answer is right, and not that the page never crashes or hangs. A *covering* is a row of listed words that sounds the whole tune, and the *sheet* is the tune with the player's words under it.
+The rules in this table are proved. A *covering* is a row of listed words that sounds the whole tune, and the *sheet* is the tune with the player's words under it.
+
+The proofs say that an answer is right, and not that the page never crashes or hangs. They hold for any list of words, so long as the list stays the same. A tab that's still open from a release with fewer words can lose a best or a word that it doesn't know (see REVIEWS.md).
 
 | Rule | Where |
 |-|-|
 | A word's notes are exactly its letters from A to G, in order, with none skipped. Only a word with no such letter has no notes. | words.stet |
 | A word is cut into one piece for each of its notes, with no letter lost. A hint shows its notes, and hides just the thumps that haven't been made out. | words.stet, hints.stet |
-| While the door is shut, the music that's written for the tune has each of its notes, in order. That for an accepted word has the word's notes, and a thump for each other letter. | audio/door.stet |
+| While the door is shut, the tune's music has each of its notes, in order. An accepted word's music has the word's notes, and a thump for each other letter. | audio/door.stet |
 | Every melody that's written can be covered by listed words. | puzzle.stet |
 | The par lyric covers the melody, and no covering by listed words is shorter. | covering.stet, puzzle.stet |
 | A word is accepted if, and only if, it's listed, its notes come in a row in the tune, and the lyric isn't finished yet. Any other leaves the sheet as it was. | entry.stet, round.stet |
-| An accepted word is placed by the three rules above, apart from how ties are settled. So room is made whenever any arrangement has it, at the cursor if one has it there, and with the fewest moves. A word replaces only those that share a note with it. Erasing takes just the word under one note. | landing.stet, entry.stet, sheet.stet |
+| An accepted word is placed by the three rules in "Where a word goes", apart from how ties are settled. So other words move to make room whenever they can. The new word goes at the cursor if possible, and as few words move as can. A word replaces only those that share a note with it. Erasing takes just the word under one note. | landing.stet, entry.stet, sheet.stet |
 | Making room never adds, drops or changes a word, and every word still sits under its own notes. | landing.stet, sheet.stet |
 | The preview has the place that the word will take, and just the words that will move, in their order on the sheet. | preview.stet, landing.stet |
 | From an empty sheet, the words of any covering finish the lyric in whatever order they're typed, wherever the cursor starts, so long as the player doesn't move it between words. | entry.stet |
 | Whatever was on the sheet, a covering's words in any order give just that lyric, if each word's first note is clicked before it's typed. The page stops taking them if the lyric is finished on the way. | entry.stet |
 | Words on the sheet never overlap. The lyric is finished just when every note has a word, and then it sounds exactly the tune. | sheet.stet |
 | The sheet only ever has listed words, however they were typed or loaded. So a finished lyric is never under par. | round.stet |
-| "The best you can do" is the size of a lyric that keeps the player's words where they are, and no way to finish with them there is shorter. Each gap's words are the fewest that cover it. | hints.stet |
-| The songbook offers every listed word that fits at a note, and no others, except that a word which fits in both spellings is there only in the box's. | hints.stet |
-| Respelling a word gives the box's spelling if that's listed and plays the same notes, and otherwise leaves the word alone. Respelled either way, the par lyric is a covering that makes par. | dialect.stet, round.stet |
-| The words that are saved from a sheet load as they were. No list of saved words can crash the loading, and no saved count can overflow as it's added to. | progress.stet |
-| A finish becomes the best by just the rule above. No word, hint, erasing or look at the answer changes a best otherwise, or loses it, even one that's only an older save's finished sheet. | deeds.stet |
-| Whatever the save holds, a best covers its own tune with listed words, and its par is the true fewest, both under the sheet and in the gig book. A best that was saved loads as it was, and Bring it back gives just that lyric. | finish.stet, round.stet, gigs.stet |
+| "The best you can do" is the size of a lyric that keeps the player's words where they are, and no way to finish with them there is shorter. Hints are drawn from the fewest words that cover a gap. | hints.stet |
+| The Songbook offers every listed word that fits at a note, and no others. If a word fits in both spellings, it offers only the one that the British spelling box asks for. | hints.stet |
+| When the band respells a word, it uses the box's spelling if that's listed and plays the same notes. Otherwise it leaves the word alone. In either spelling, the par lyric covers the tune and makes par. | dialect.stet, round.stet |
+| The words that are saved from a sheet load as they were. No list of saved words can crash the loading, and taking a hint can't overflow a saved count. | progress.stet |
+| A finish becomes the best by the rule in "Your best". Once a tune has a best, no other word, hint, erasing or look at the answer changes it or loses it. | deeds.stet |
+| Whatever the save holds, a best covers its own tune with listed words, and is measured against the true par, both under the sheet and in the gig book. A best that was saved loads as it was, and Bring it back gives just that lyric. | finish.stet, round.stet, gigs.stet |
 | A tune is a day's just when it's a single whose number is that date, in eight digits. | tune_names.stet |
-| A day comes to count just when a finish of its tune is recorded with that date, and no play takes that back. The streak is the whole run of such days that ends today, or else yesterday, and the longest is a run that none is longer than. | deeds.stet, streaks.stet |
-| The list's rows are drawn from just the tunes that aren't a day's and have a saved best or words, in the order of their change numbers. | gigs.stet |
+| A day counts just when a finish of its tune is recorded with that date, and no play takes that back. The streak is the whole run of such days that ends today, or else yesterday. "Longest" is the longest such run. | deeds.stet, streaks.stet |
+| The gig book picks for its list just the tunes that aren't a day's and have a saved best or words. The one that's recorded as changing last comes first. | gigs.stet |
 
 The proofs stop short of the page and the sound. These are only tested:
 
 - that each key and button makes the right call, through game.stet and round.stet, and all that the page shows. game.tests plays eight tunes against a plain model, and reads back the words, par, the door, the hints and "You can still make par" after each move;
 - which moves are recorded as a finish, and with what date, and that each is added to the newest save. deeds.tests plays two tabs over two days against a plain model, and reads back the bests, the marks and the streaks;
-- the calendar and its marks, the notes left, the numbering of changes, the order of older saves, and leaving out a row whose saved words are all dropped;
+- that each move's words are saved, that each hint is counted, and that only a finish gives a tune its first best;
+- that a finished sheet counts as the best in an older save, or where the saved best was dropped;
+- the calendar and its marks, the notes left, recording which tune changed last, and the order of older saves;
+- that each tune picked for the gig book's list gets its row, unless nothing that's saved for it is usable;
 - which words are pairs and which side each is on, that every word from before the box is still listed, and that leaving out a spelling never empties a shelf of the Songbook or hides the word that a hint gives;
 - that the box is remembered, that hints follow it and keep their thumps, and that it leaves the sheet, the best and the count of hints alone. The code that accepts a word is never told of the box;
 - how ties in placing a word are settled. landing.tests plays small sheets against a model that tries every arrangement;
 - that typing doesn't lag. test/typing.mjs times each key in the built site, on three crowded epics that were picked to be slow. test/gig_book.mjs times typing, opening the gig book and turning a month, with three years of days and a thousand epics saved;
-- which presses choose a note, what stays in the field, where the focus goes, and ", answer seen";
+- which presses choose a note, where the cursor goes after a word, what stays in the field, where the focus goes, and ", answer seen";
 - that the built-in list lets the band finish writing any tune, and has a word for each note alone, so that a hint can fill any gap. The page would panic if either were false;
 - that a seed's tune doesn't change, which is checked for 300 of them;
 - which tune is today's, and that Back and Forward find the same tunes on a later day;
