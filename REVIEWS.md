@@ -1,5 +1,33 @@
 # Reviews
 
+## 8 January 2027, a second look (16088f0)
+
+I found no new bug. The code is the same as in the review below, so its bug is still open. I looked where that review didn't.
+
+### For the owner to decide
+
+I saw each of these happen. None breaks a written rule.
+
+- **Bring it back wipes out an attempt, with no Undo.** On Single no. 1, finish with FEW GLAD DEFROSTED BACON BULLFROG, start over, and type LIFEGUARD DEFROSTED BACON, which is one word short of par. Press Bring it back, and those three words are gone from the sheet and the save. The Limits name only Start over, Erase and Backspace.
+- **After a click on Mute, the next word is lost and the sound comes back on.** The focus stays on the button, so the letters go nowhere, and the space after them presses it again. Play, Hint and the British spelling box all give the focus back to the field. Likewise, after Close in the gig book, that space opens it again.
+- **Many everyday words are still refused.** README.md says that the list isn't a full dictionary. Among them are MORNINGS, BEGINNINGS, NATIONAL, ECONOMIC, DEVELOPMENT, DIFFICULTY, EMAILED, DYES and FRIDAY. CEDE was added, but CEDED is refused.
+- **Large text pushes buttons off a phone's screen.** At 390 pixels, with the browser's font size at 24, Today, New epic, Hint and Erase are cut off. At 32, Today is wholly past the left edge.
+- **In high contrast (forced colors, dark), the sheet doesn't show where a word ends,** and a word that's being typed looks like one that's placed, except at the cursor. The notes' stems and the clef are almost invisible.
+
+### What I tried
+
+Apart from the first, these were on the built site, in Chromium.
+
+- The sound's samples, in a test that I didn't commit. All 15,835 words were sung. For 300 tunes, in all five styles, the song never clipped or fell silent, and every note through the door had the right pitch.
+- Stop, Mute and Start over while an epic's song was being made, and Play and Stop 15 times in a row. Save the song, followed at once by Stop, Mute, Erase, Start over or another tune. Playing and saving with the worker's script missing.
+- Today's tune and the calendar in nine locales and time zones, with Thai, Persian and Japanese calendars, a leap day and a day with no midnight. A change of time zone with the page open.
+- 150 epics, each covered by one-note and two-note words in a random order. All finished with just those words, and the slowest of the 2,705 words took 170 ms.
+- Back and Forward with the Songbook, the gig book or the par lyric open. Another tab finishing the tune under an open Songbook, and a frozen tab waking up. The challenge's text and its link.
+- Tab, Shift+Tab and the wheel through a gig book of 150 tunes, at three window sizes and with large text. Held keys, the field's undo, a paste of several lines, and double taps on a touch screen.
+- Twenty kinds of edited save, such as huge numbers, deep nesting and odd keys. Memory over 120 epics in one tab, which grew by under 3 MB of heap.
+
+I checked that every button, field and dialog has a name for a screen reader, but used none. Nobody has yet listened to the sound or tried another browser.
+
 ## 8 January 2027, after British spelling (32d41e6)
 
 One bug, and it needs a tab that's left open from the release before. I found none with every tab on this release.
