@@ -1,6 +1,12 @@
+import json
 import test_tabs { BrowserTab, css, open_blank_tab, open_tab }
 import ./audio/quiet { QuietSpeaker }
 import ./audio/speaker { Speaker }
+import ./helpers { word, written }
+import ./progress { Progress }
+import ./puzzle { TuneId }
+import ./round { Round }
+import ./songbook { Songbook }
 
 with test_tabs, Speaker = QuietSpeaker {}
 
@@ -107,4 +113,55 @@ test "a tab that hasn't heard of a better finish doesn't replace it" {
   tab.store(:local, key, other.stored(:local, key), is_heard: false)
   tab.type("Your word", "bullfrog ")
   expect best_line(tab) == "Your best: 4 words, right on par."
+}
+
+const jingle_key = "progress/jingle-279"
+
+// CORNFLOUR stands for a word that a later release adds.
+fn open_after_later_release(save: Str) -> BrowserTab {
+  tab = open_blank_tab()
+  tab.store(:local, jingle_key, save)
+  tab.visit("/?tune=279&length=jingle")
+  tab
+}
+
+fn save_with_best(lyric: Str) -> Text {
+  `{"best":{"lyric":[` + lyric + `],"hint_count":0,"has_seen_answer":false}}`
+}
+
+// What Bring it back gives on that release, and what it says of the best.
+fn best_on_later_release(tab: BrowserTab) -> Text {
+  today = Songbook.built_in()
+  book = Songbook(today.words + [word("cornflour")], today.favorites().size)
+  saved = json.decode<Progress>(tab.stored(:local, jingle_key) else "")
+  var round = Round(Frozen.of(book), TuneId { length: :jingle, seed: 279 }, saved)
+  best = round.best(saved) else return ""
+  round.bring_back(saved)
+  "{written(round.sheet.words())}: {best.describe(round.puzzle.par())}"
+}
+
+test "a best with an unknown word isn't shown, blocks no other, and isn't lost" {
+  tab = open_after_later_release(save_with_best(`"cornflour","fleabag"`))
+  expect best_line(tab) == ""
+  tab.click("Hint")
+  tab.type("Your word", "cliff sea bag ")
+  tab.click("Start over")
+  expect best_line(tab) == "Your best: 3 words, 1 over par, with 1 hint."
+  expect best_on_later_release(tab) == "cornflour fleabag: 2 words, right on par."
+}
+
+test "a best with an unknown word can be beaten" {
+  tab = open_after_later_release(save_with_best(`"cornflour","of","sea","bag"`))
+  tab.type("Your word", "scruffy teabag ")
+  tab.click("Start over")
+  expect best_line(tab) == "Your best: 2 words, right on par."
+  expect best_on_later_release(tab) == "scruffy teabag: 2 words, right on par."
+}
+
+test "a finished sheet with an unknown word isn't lost, when it's all that there is of a best" {
+  words = `{"start":0,"spelling":"cornflour"},{"start":2,"spelling":"fleabag"}`
+  tab = open_after_later_release(`{"words":[` + words + "]}")
+  tab.click("Hint")
+  tab.type("Your word", "cliff ")
+  expect best_on_later_release(tab) == "cornflour fleabag: 2 words, right on par."
 }
