@@ -1,9 +1,11 @@
 // All that playing can do to a tune's saved progress.
 import time { Date }
-import ./progress { Progress, saved_words }
+import ./progress { Progress, is_save_of, saved_words }
 import ./puzzle { TuneId }
 import ./round { Round }
+import ./sheet { Sheet }
 import ./tune_names { day_of }
+import ./words { Word }
 
 // `wrote` is any change to the sheet but a finish.
 pub type Deed = listened(spelling: Text) | peeked | saw_answer | wrote | finished(today: Date)
@@ -17,6 +19,21 @@ pub fn record(edit progress: Progress, id: TuneId, round: Round, deed: Deed, las
     after is some(now)
       and now.lyric.size <= was.lyric.size
       and (was.has_seen_answer or not now.has_seen_answer)
+  }
+
+  // Nor does it for a page that knows more words, among them those on the saved sheet. There the
+  // best stays just as it was, unless it's beaten.
+  claim every more: List<Word> {
+    every sheet: Sheet {
+      if (every word in round.book.words { more.has(word) })
+          and sheet.tune == round.puzzle.notes
+          and sheet.has_only(more)
+          and is_save_of(old progress.words, sheet)
+          and (old progress).checked_best(more, sheet.tune) returns some(was)
+          and progress.checked_best(more, sheet.tune) returns after {
+        after is some(now) and (now == was or now.beats(was))
+      }
+    }
   }
 
   // A finish is the best if it's the first, or has fewer words and isn't the first with the answer
