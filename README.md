@@ -59,7 +59,7 @@ Looking at it is no hint.
 
 These must always hold:
 
-- Nothing that's played afterwards, in this tab or another, makes a tune's best worse or loses it.
+- Nothing that's played afterwards, in this tab or another, makes a tune's best worse or loses it, whatever words that tab knows. The Limits say what a tab from an earlier release can still do.
 - Every best that's shown covers its tune with listed words, and is measured against the true par, whatever the save holds.
 - The streaks count exactly the days whose tune was finished on that day.
 
@@ -68,7 +68,8 @@ These must always hold:
 - Each tune has its own entry in the browser's local storage, under a key such as `progress/single-20270108`. A save from before the gig book, which has them all under `progress`, is left as it is. A tune is read from there until it's next played.
 - In such a save, a finished sheet is that tune's best, with the hints and mark that it has. It doesn't count for a streak.
 - An entry that can't be read costs only its own tune, which starts afresh with no notice. If that's a day's tune, the day no longer counts for a streak. The old text is kept, under `progress.unread/` and the tune's name once it's played again, or in the older save.
-- A saved best that isn't a covering is dropped. If the sheet is finished, that takes its place. The day still counts for a streak if it did before.
+- Releases with different words share one save, so it keeps every finish that has been a best, in order of merit. A page's best is the first of them that's a covering by its own words. If there's none, a finished sheet takes its place, and is saved as a best before the page changes it.
+- So a best with a word that the page doesn't know isn't shown, and blocks no other. On a page that knows its words it's the best again, unless a later finish has beaten it by the rule in "Your best". Either way, the day still counts for a streak if it did before.
 
 ## Limits
 
@@ -76,6 +77,8 @@ These must always hold:
 - Hints and "the best you can do" leave the words where they are. A later word that moves them may do better: on Single no. 1, with FEW on note 8 and GLAD on note 3, the line says 7 words, and it can be finished in 5.
 - After midnight, the bare address opens the new day's tune, and yesterday's words are kept.
 - A browser has no lock on its storage, so if two tabs save the same tune within a few milliseconds, one save may be lost. While storage is full, the page says so, and what it couldn't save lasts until a reload, or until another tab saves that tune.
+- A tab from a release before this rule for unknown words, or a rollback to one, is past helping. When it saves a tune, it keeps only the top best, and only if it knows its words. These are the releases that refuse CHILD, so reload any such tab before playing in it.
+- A word on the sheet that a page doesn't know isn't shown, and goes when that page next saves the sheet's words. Only bests are kept.
 - The page from before the gig book, in a tab that's still open or after a rollback, sees only the older save. It can't harm a tune that has been played since, but its Start over still loses the finish of one that hasn't.
 
 ## The rules

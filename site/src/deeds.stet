@@ -31,10 +31,16 @@ pub fn record(edit progress: Progress, id: TuneId, round: Round, deed: Deed, las
           and is_save_of(old progress.words, sheet)
           and (old progress).checked_best(more, sheet.tune) returns some(was)
           and progress.checked_best(more, sheet.tune) returns after {
-        after is some(now) and (now == was or now.beats(was))
+        after is some(now)
+          and (now == was
+            or (now.lyric.size < was.lyric.size
+              and (was.has_seen_answer or not now.has_seen_answer)))
       }
     }
   }
+
+  // Whatever words this page knows, every best that was saved still is.
+  claim every saved in (old progress).bests() { progress.bests().has(saved) }
 
   // A finish is the best if it's the first, or has fewer words and isn't the first with the answer
   // seen. Nothing else changes the best, not even its hints or its mark.
@@ -61,14 +67,12 @@ pub fn record(edit progress: Progress, id: TuneId, round: Round, deed: Deed, las
       or (deed is :finished(today) and round.sheet.is_finished() and day_of(id) == today))
 
   // An older save's best is just its sheet and its counts, so it's set down before they change.
-  var best = round.best(progress)
+  progress.keep_stand_in(round.book.words, round.puzzle.notes)
   if deed is :finished(today) and round.lyric() is some(lyric) {
     if day_of(id) == today { progress.was_finished_on_its_day = true }
-    finish = progress.finish_with(lyric)
-    if best.map(it => finish.beats(it)) else true { best = finish }
+    progress.rank_finish(round.book.words, round.puzzle.notes, progress.finish_with(lyric))
   }
 
-  progress.best = best.map(it => it.saved())
   match deed {
     :listened(spelling) => progress.count_listen(spelling)
     :peeked => progress.count_peek()

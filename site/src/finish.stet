@@ -12,7 +12,8 @@ pub data Finish { lyric: List<Word>, hint_count: HintCount, has_seen_answer: Boo
 pub data SavedFinish { lyric: List<Text>, hint_count: HintCount, has_seen_answer: Bool }
 SavedFinish is Json
 
-pub fn Finish.beats(self, other: Finish) -> Bool {
+// This needs no list of words, so a page can rank a best that it can't show.
+pub fn SavedFinish.beats(self, other: SavedFinish) -> Bool {
   @lyric.size < other.lyric.size and (other.has_seen_answer or not @has_seen_answer)
 }
 

@@ -12,12 +12,16 @@ SavedWord is Json
 // `listens` counts how often the player has listened at the door for each word, and `peeks` how
 // often they've opened the songbook. The answer is the lyric that makes par. The tune whose words
 // changed last has the highest `change_number`, which doesn't depend on the clock being right.
+//
+// Pages from different releases share a save, and may not know each other's words. So every finish
+// that has been a page's best is kept, in order of merit: `best`, and then `runners_up`.
 pub data Progress {
   words: List<SavedWord> = [],
   listens: Map<Text, u32> = Map(),
   peeks: u32 = 0,
   has_seen_answer: Bool = false,
   best: SavedFinish? = none,
+  runners_up: List<SavedFinish> = [],
   was_finished_on_its_day: Bool = false,
   change_number: u32 = 0,
 }
@@ -102,12 +106,57 @@ pub fn Progress.finish_with(self, lyric: [Word]) -> Finish {
   Finish { lyric, hint_count: @hint_count(), has_seen_answer: @has_seen_answer }
 }
 
+pub fn Progress.bests(self) -> List<SavedFinish> {
+  if @best is some(best) { [best] + @runners_up } else { @runners_up }
+}
+
+// The first of the saved bests that's a covering by these words, and its rank.
+fn Progress.first_usable(self, listed: [Word], tune: [Note]) -> (Int, Finish)? {
+  for rank, saved in @bests() {
+    if saved.checked(listed, tune) is some(best) { return (rank, best) }
+  }
+
+  none
+}
+
 // A finished sheet stands in for a best that's missing, as in an older save, or that's been
 // spoiled.
 pub fn Progress.checked_best(self, listed: [Word], tune: [Note]) -> Finish? {
   require not tune.is_empty()
   claim if result is some(best) { is_covering(best.lyric, listed, tune) }
 
-  if @best is some(saved) and saved.checked(listed, tune) is some(best) { return best }
+  if @first_usable(listed, tune) is some((_, best)) { return best }
   @finish_with(try @sheet(listed, tune).lyric())
+}
+
+// Saves a finished sheet that stands in for the best, here or on a page that knows all its words.
+pub fn Progress.keep_stand_in(edit self, listed: [Word], tune: [Note]) {
+  require not tune.is_empty()
+
+  if @first_usable(listed, tune) is not none { return }
+  its_own_words = @words.filter_map(saved => Word.of(saved.spelling))
+  lyric = @sheet(listed, tune).lyric() else @sheet(its_own_words, tune).lyric() else return
+  stand_in = @finish_with(lyric).saved()
+  if not @bests().any(it => it.lyric == stand_in.lyric) { @insert_best(@bests().size, stand_in) }
+}
+
+// If the finish is this page's new best, it goes above the old one, and then climbs past those with
+// unknown words for as long as it beats them.
+pub fn Progress.rank_finish(edit self, listed: [Word], tune: [Note], finish: Finish) {
+  (bests, saved) = (@bests(), finish.saved())
+  var rank = bests.size
+  if @first_usable(listed, tune) is some((best_rank, _)) {
+    if not saved.beats(bests[best_rank]) { return }
+    rank = best_rank
+  }
+
+  while rank > 0 and saved.beats(bests[rank - 1]) { rank -= 1 }
+  @insert_best(rank, saved)
+}
+
+fn Progress.insert_best(edit self, rank: Int, saved: SavedFinish) {
+  var bests = @bests()
+  bests.insert(rank, saved)
+  @best = bests[0]
+  @runners_up = bests[1..]
 }
