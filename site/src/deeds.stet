@@ -1,5 +1,6 @@
 // All that playing can do to a tune's saved progress.
 import time { Date }
+import ./bests { with_finish }
 import ./progress { Progress, is_save_of, saved_words }
 import ./puzzle { TuneId }
 import ./round { Round }
@@ -31,10 +32,7 @@ pub fn record(edit progress: Progress, id: TuneId, round: Round, deed: Deed, las
           and is_save_of(old progress.words, sheet)
           and (old progress).checked_best(more, sheet.tune) returns some(was)
           and progress.checked_best(more, sheet.tune) returns after {
-        after is some(now)
-          and (now == was
-            or (now.lyric.size < was.lyric.size
-              and (was.has_seen_answer or not now.has_seen_answer)))
+        after is some(now) and (now == was or now.beats(was))
       }
     }
   }
@@ -70,7 +68,8 @@ pub fn record(edit progress: Progress, id: TuneId, round: Round, deed: Deed, las
   progress.keep_stand_in(round.book.words, round.puzzle.notes)
   if deed is :finished(today) and round.lyric() is some(lyric) {
     if day_of(id) == today { progress.was_finished_on_its_day = true }
-    progress.rank_finish(round.book.words, round.puzzle.notes, progress.finish_with(lyric))
+    finish = progress.finish_with(lyric)
+    progress.set_bests(with_finish(progress.bests(), round.book.words, round.puzzle.notes, finish))
   }
 
   match deed {

@@ -12,6 +12,11 @@ pub data Finish { lyric: List<Word>, hint_count: HintCount, has_seen_answer: Boo
 pub data SavedFinish { lyric: List<Text>, hint_count: HintCount, has_seen_answer: Bool }
 SavedFinish is Json
 
+// The rule for a later finish, for claims to use. The code goes by `SavedFinish.beats`.
+pub spec fn Finish.beats(self, earlier: Finish) -> Bool {
+  @lyric.size < earlier.lyric.size and not (@has_seen_answer and not earlier.has_seen_answer)
+}
+
 // This needs no list of words, so a page can rank a best that it can't show.
 pub fn SavedFinish.beats(self, other: SavedFinish) -> Bool {
   @lyric.size < other.lyric.size and (other.has_seen_answer or not @has_seen_answer)
@@ -33,9 +38,20 @@ pub fn Finish.saved(self) -> SavedFinish {
   }
 }
 
+// It's the save of that finish, which is a covering.
+pub spec fn SavedFinish.reads_as(self, finish: Finish, listed: [Word], tune: [Note]) -> Bool {
+  is_covering(finish.lyric, listed, tune)
+    and @lyric == finish.lyric.map(word => word.spelling)
+    and @hint_count == finish.hint_count
+    and @has_seen_answer == finish.has_seen_answer
+}
+
 // Anyone can edit what's saved, so this is none unless the lyric is a covering.
 pub fn SavedFinish.checked(self, listed: [Word], tune: [Note]) -> Finish? {
-  claim if result is some(finish) { is_covering(finish.lyric, listed, tune) }
+  claim if result is some(finish) { @reads_as(finish, listed, tune) }
+  claim every finish: Finish {
+    if @reads_as(finish, listed, tune) { result == finish }
+  }
 
   // What was saved comes back as it was.
   claim every original: Finish {
@@ -46,7 +62,7 @@ pub fn SavedFinish.checked(self, listed: [Word], tune: [Note]) -> Finish? {
   for spelling in @lyric { lyric.push(try look_up(listed, spelling)) }
 
   prove every original: Finish {
-    if is_covering(original.lyric, listed, tune) and original.saved() == self {
+    if @reads_as(original, listed, tune) {
       original.lyric.size == lyric.size and original.lyric == lyric
     }
   }

@@ -1,5 +1,6 @@
 // What's saved of the player's work on one tune.
 import json { Json }
+import ./bests { are_unusable, first_usable, is_best_of, with_fallback }
 import ./covering { is_covering }
 import ./entry { look_up }
 import ./finish { Finish, SavedFinish }
@@ -12,9 +13,6 @@ SavedWord is Json
 // `listens` counts how often the player has listened at the door for each word, and `peeks` how
 // often they've opened the songbook. The answer is the lyric that makes par. The tune whose words
 // changed last has the highest `change_number`, which doesn't depend on the clock being right.
-//
-// Pages from different releases share a save, and may not know each other's words. So every finish
-// that has been a page's best is kept, in order of merit: `best`, and then `runners_up`.
 pub data Progress {
   words: List<SavedWord> = [],
   listens: Map<Text, u32> = Map(),
@@ -106,17 +104,18 @@ pub fn Progress.finish_with(self, lyric: [Word]) -> Finish {
   Finish { lyric, hint_count: @hint_count(), has_seen_answer: @has_seen_answer }
 }
 
+// The top one has a field to itself, which is all that an older save has.
 pub fn Progress.bests(self) -> List<SavedFinish> {
   if @best is some(best) { [best] + @runners_up } else { @runners_up }
 }
 
-// The first of the saved bests that's a covering by these words, and its rank.
-fn Progress.first_usable(self, listed: [Word], tune: [Note]) -> (Int, Finish)? {
-  for rank, saved in @bests() {
-    if saved.checked(listed, tune) is some(best) { return (rank, best) }
-  }
+pub fn Progress.set_bests(edit self, bests: [SavedFinish]) {
+  require not bests.is_empty()
+  claim @bests() == bests
+  claim identical(self, Progress { ..old self, best: @best, runners_up: @runners_up })
 
-  none
+  @best = bests[0]
+  @runners_up = bests[1..]
 }
 
 // A finished sheet stands in for a best that's missing, as in an older save, or that's been
@@ -125,38 +124,110 @@ pub fn Progress.checked_best(self, listed: [Word], tune: [Note]) -> Finish? {
   require not tune.is_empty()
   claim if result is some(best) { is_covering(best.lyric, listed, tune) }
 
-  if @first_usable(listed, tune) is some((_, best)) { return best }
+  if first_usable(@bests(), listed, tune) is some(best) { return best.finish }
   @finish_with(try @sheet(listed, tune).lyric())
 }
 
 // Saves a finished sheet that stands in for the best, here or on a page that knows all its words.
 pub fn Progress.keep_stand_in(edit self, listed: [Word], tune: [Note]) {
   require not tune.is_empty()
-
-  if @first_usable(listed, tune) is not none { return }
-  its_own_words = @words.filter_map(saved => Word.of(saved.spelling))
-  lyric = @sheet(listed, tune).lyric() else @sheet(its_own_words, tune).lyric() else return
-  stand_in = @finish_with(lyric).saved()
-  if not @bests().any(it => it.lyric == stand_in.lyric) { @insert_best(@bests().size, stand_in) }
-}
-
-// If the finish is this page's new best, it goes above the old one, and then climbs past those with
-// unknown words for as long as it beats them.
-pub fn Progress.rank_finish(edit self, listed: [Word], tune: [Note], finish: Finish) {
-  (bests, saved) = (@bests(), finish.saved())
-  var rank = bests.size
-  if @first_usable(listed, tune) is some((best_rank, _)) {
-    if not saved.beats(bests[best_rank]) { return }
-    rank = best_rank
+  claim identical(self, Progress { ..old self, best: @best, runners_up: @runners_up })
+  claim every saved in (old self).bests() { @bests().has(saved) }
+  claim if (old self).checked_best(listed, tune) returns some(was) {
+    is_best_of(was, @bests(), listed, tune)
   }
 
-  while rank > 0 and saved.beats(bests[rank - 1]) { rank -= 1 }
-  @insert_best(rank, saved)
+  claim if (old self).checked_best(listed, tune) returns none {
+    are_unusable(@bests(), listed, tune)
+  }
+
+  claim every more: List<Word> {
+    every sheet: Sheet {
+      if (every word in listed { more.has(word) })
+          and sheet.tune == tune
+          and sheet.has_only(more)
+          and is_save_of(@words, sheet)
+          and (old self).checked_best(more, tune) returns some(was) {
+        is_best_of(was, @bests(), more, tune)
+      }
+    }
+  }
+
+  var bests = @bests()
+  if first_usable(bests, listed, tune) is some(best) {
+    prove every more: List<Word> {
+      if every word in listed { more.has(word) } {
+        bests[best.rank].reads_as(best.finish, more, tune) and not are_unusable(bests, more, tune)
+      }
+    }
+
+    return
+  }
+
+  (unknown, shown) = (@unknown_lyric(listed, tune), @sheet(listed, tune).lyric())
+  prove every more: List<Word> {
+    every sheet: Sheet {
+      if sheet.tune == tune
+          and sheet.has_only(more)
+          and is_save_of(@words, sheet)
+          and @sheet(more, tune).lyric() returns some(lyric) {
+        sheet.is_finished()
+          and lyric == sheet.words()
+          and is_covering(lyric, more, tune)
+          and (unknown == lyric or (unknown is none and shown == lyric))
+      }
+    }
+  }
+
+  if unknown is some(lyric) { bests = with_fallback(bests, @finish_with(lyric)) }
+  prove are_unusable(bests, listed, tune)
+  spec between = bests
+  prove every more: List<Word> {
+    every sheet: Sheet {
+      if sheet.tune == tune
+          and sheet.has_only(more)
+          and is_save_of(@words, sheet)
+          and @checked_best(more, tune) returns some(was) {
+        is_best_of(was, between, more, tune)
+          or (are_unusable(between, more, tune)
+            and is_covering(was.lyric, more, tune)
+            and shown == was.lyric
+            and was == @finish_with(was.lyric))
+      }
+    }
+  }
+
+  if shown is some(lyric) { bests = with_fallback(bests, @finish_with(lyric)) }
+  if not bests.is_empty() { @set_bests(bests) }
 }
 
-fn Progress.insert_best(edit self, rank: Int, saved: SavedFinish) {
-  var bests = @bests()
-  bests.insert(rank, saved)
-  @best = bests[0]
-  @runners_up = bests[1..]
+// The lyric of a sheet that was finished with a word that isn't listed here.
+fn Progress.unknown_lyric(self, listed: [Word], tune: [Note]) -> List<Word>? {
+  require not tune.is_empty()
+  claim if result is some(lyric) { not is_covering(lyric, listed, tune) }
+  claim every sheet: Sheet {
+    if sheet.tune == tune and is_save_of(@words, sheet) {
+      if sheet.is_finished() and not sheet.has_only(listed) {
+        result == sheet.words()
+      } else {
+        result is none
+      }
+    }
+  }
+
+  its_own_words = @words.filter_map(saved => Word.of(saved.spelling))
+  prove every saved in @words {
+    every word: Word {
+      if word.spelling == saved.spelling {
+        Word.of(saved.spelling) == word and its_own_words.has(word)
+      }
+    }
+  }
+
+  prove every sheet: Sheet {
+    if is_save_of(@words, sheet) { sheet.has_only(its_own_words) }
+  }
+
+  lyric = try @sheet(its_own_words, tune).lyric()
+  if lyric.all(word => listed.has(word)) { none } else { lyric }
 }
