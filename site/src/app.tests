@@ -111,3 +111,38 @@ test "whichever control the keyboard presses, something still has the focus" {
 
   expect losing == []
 }
+
+// Presses each key wherever the focus is, as a player who doesn't look would.
+fn sing_blind(tab: BrowserTab, word: Str) {
+  for letter in word.chars { tab.press("{letter}") }
+  tab.press("space")
+}
+
+fn notes_left(tab: BrowserTab) -> Text { tab.texts(css(".tally dd"))[0] }
+
+fn is_muted(tab: BrowserTab) -> Bool { tab.attribute("Mute", "aria-pressed") == "true" }
+
+test "after a click on Mute, typing goes to the field, and after a key the focus stays" {
+  tab = open_tab("/?tune=1")
+  tab.click("Mute")
+  sing_blind(tab, "lifeguard")
+  expect notes_left(tab) == "11" and is_muted(tab)
+  tab.press_in("Gig book", "tab")
+  for _ in 0..5 { tab.press("tab") }
+  for mutes in [false, true] {
+    tab.press("space")
+    expect is_muted(tab) == mutes and tab.is_focused("Mute")
+  }
+}
+
+test "after Close or Escape in the gig book, typing goes to the field" {
+  set_time_limit(120s)
+  tab = open_tab("/?tune=1")
+  for button in ["Gig book", "Close"] { tab.click(button) }
+  sing_blind(tab, "lifeguard")
+  expect notes_left(tab) == "11" and tab.count(css("dialog")) == 0
+  tab.click("Gig book")
+  tab.press("escape")
+  sing_blind(tab, "defrosted")
+  expect notes_left(tab) == "6"
+}
