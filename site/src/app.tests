@@ -1,4 +1,4 @@
-import test_tabs { BrowserTab, css, open_tab, wait }
+import test_tabs { BrowserTab, css, open_blank_tab, open_tab, wait }
 import ./audio/quiet { QuietSpeaker }
 
 with test_tabs, Speaker = QuietSpeaker {}
@@ -145,4 +145,49 @@ test "after Close or Escape in the gig book, typing goes to the field" {
   tab.press("escape")
   sing_blind(tab, "defrosted")
   expect notes_left(tab) == "6"
+}
+
+// The first note, day and word of the songbook stand for the rest.
+const repeats =
+  ".cell ~ .cell, .phrase ~ .phrase *, .day ~ .day, .songbook section ~ section *, .small ~ .small"
+
+// Another tune is in the gig book, and there's a notice that this one couldn't be saved.
+fn open_unfinished(opener: Str?, browser: Str) -> BrowserTab {
+  tab = open_blank_tab(browser: browser)
+  tab.store(:local, "progress/single-1", `{"words":[{"start":0,"spelling":"few"}]}`)
+  tab.visit("/")
+  tab.set_storage_full(true)
+  tab.paste("Your word", "by do")
+  tab.press("enter")
+  if opener is some(button) { tab.click(button) }
+  tab
+}
+
+test "whichever control is clicked on an unfinished sheet, typing then goes to the field" {
+  set_time_limit(240s)
+  (opener, area, count) =
+    each((none, "body", 13), (some("Songbook"), "dialog", 3), (some("Gig book"), "dialog", 5))
+  controls = "{area} :is(button, label):not(:disabled, {repeats})"
+  labels = open_unfinished(opener, "first").texts(css(controls))
+  expect labels.size >= count
+  var losing = List<Text>()
+  for index, label in labels {
+    tab = open_unfinished(opener, "number {index}")
+    tab.click(css(controls, text: label))
+    if tab.count(css("dialog")) == 1 { tab.press("escape") }
+    if not tab.is_focused("Your word") { losing.push("{label} ({index})") }
+    tab.close()
+  }
+
+  expect losing == []
+}
+
+test "after a click outside either book, typing goes to the field" {
+  set_time_limit(120s)
+  tab = open_tab("/?tune=1")
+  tab.click(each("Songbook", "Gig book"))
+  tab.point_at(css("dialog"), -20.0, 20.0)
+  tab.pointer_down()
+  tab.pointer_up()
+  expect tab.count(css("dialog")) == 0 and tab.is_focused("Your word")
 }
