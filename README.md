@@ -12,6 +12,7 @@ It's written in Stet, whose pages are experimental. It has only been tried in Ch
 ## How to play
 
 - Type a word, and press Enter or Space. Earlier words move to make room for it, if they can. Click a note to move the cursor. In an empty field, the arrows move it and Backspace erases the word at or before it.
+- On an unfinished sheet, typing goes to the field after a click on a button, and however the Songbook or the gig book is closed. If you press Mute by keyboard, the focus stays there. On a touch screen, the field waits to be tapped.
 - A refused word stays in the field to be corrected, along with any after it. Words after the one that finishes the lyric are dropped.
 - **Hint** gives the shape of the best word to start the gap with, such as `D·AG··`, and then its letters one by one. **Songbook** lists the words that fit at the cursor. Each use of either is counted in your result.
 - There's a tune for each day, by your own calendar, and new ones of 8, 16 or 32 notes. The bare address `/` opens today's. Each has an address of its own too, such as `/?tune=20270108` for that day's, and the browser keeps your words for each. A single whose number is a real date, in eight digits, is that day's tune. Unless it's today's, its title is its date.

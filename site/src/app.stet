@@ -21,7 +21,7 @@ view Page() {
     <header class="masthead">
       <h1>"Seven Letters Get Upstairs"</h1>
       <GigBookButton/>
-      <TunePicker/>
+      <TunePicker on.today={word_form.focus_after_click(value)}/>
     </header>
     <main>
       <p class="premise">
@@ -102,7 +102,10 @@ view Transport() {
       class="icon"
       aria-label="Mute"
       aria-pressed={player.is_muted}
-      on.click={player.toggle_sound()}
+      on.click={
+        player.toggle_sound()
+        word_form.focus_after_click(event)
+      }
     >
       <Icon name={if player.is_muted { icons.volume_x } else { icons.volume_2 }}/>
     </button>

@@ -13,13 +13,20 @@ import ./word_form
 pub view GigBookButton() {
   var is_open = false
 
+  // A dialog hands the focus back to its button as it goes, so both of these wait for that.
+  action close() {
+    skip if running
+
+    @is_open = false
+    await next_draw()
+    word_form.focus()
+  }
+
   action open_tune(id: TuneId) {
     skip if running
 
     @is_open = false
     tunes.open(id)
-
-    // A dialog hands the focus back to its button as it goes.
     await next_draw()
     if game.lyric is none { word_form.focus() } else { Window.focus("finale") }
   }
@@ -35,7 +42,7 @@ pub view GigBookButton() {
     <Icon name={icons.calendar_days}/>"Gig book"
   </button>
   if @is_open {
-    <GigBook on.pick={open_tune(value)} on.close={@is_open = false}/>
+    <GigBook on.pick={open_tune(value)} on.close={close()}/>
   }
 }
 

@@ -105,13 +105,16 @@ test "a day goes by the player's own calendar" {
   expect streaks(tab) == expected
 }
 
-test "looking at the gig book is no hint, and Escape hands the focus back" {
+test "looking at the gig book is no hint, and Escape hands the focus to the field, or else back" {
   tab = open_tab("/")
   tab.press_in("Gig book", "enter")
   tab.press("escape")
-  expect tab.count(css("dialog")) == 0 and tab.is_focused("Gig book")
+  expect tab.count(css("dialog")) == 0 and tab.is_focused("Your word")
   sing(tab, "cabbage kebab handbag")
   expect tab.texts(css(".result strong")) == ["3 words, right on par."]
+  tab.press_in("Gig book", "enter")
+  tab.press("escape")
+  expect tab.count(css("dialog")) == 0 and tab.is_focused("Gig book")
 }
 
 const the_8th = "2027-01-08T12:00:00Z"

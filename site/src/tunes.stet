@@ -55,9 +55,18 @@ pub fn open_new(length: Length) {
   open(TuneId { length, seed: 1 + Random.below(random_seed_count) })
 }
 
-pub view TunePicker() {
+pub view TunePicker(on.today: PointerEvent) {
   <nav class="picker" aria-label="Tunes">
-    <button type="button" aria-pressed={@is_todays} on.click={open_today()}>"Today"</button>
+    <button
+      type="button"
+      aria-pressed={@is_todays}
+      on.click={
+        open_today()
+        on.today(event)
+      }
+    >
+      "Today"
+    </button>
     for length in Length.all {
       <button
         type="button"

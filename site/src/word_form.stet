@@ -10,6 +10,12 @@ pub fn focus() {
   if game.lyric is none and not Window.matches_media("(pointer: coarse)") { Window.focus("word") }
 }
 
+// After a click, the next word would be lost, and its space would press the button again. Someone
+// who pressed it by keyboard stays where they are.
+pub fn focus_after_click(event: PointerEvent) {
+  if event.click_count > 0 { focus() }
+}
+
 // In an empty field, the editing keys work on the sheet.
 fn press(event: KeyEvent) {
   if not game.typed.is_empty() { return }
