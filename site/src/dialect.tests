@@ -3,7 +3,7 @@ import ./songbook { Songbook }
 
 fn listed_spellings() -> Set<Text> { Set.of(Songbook.built_in().words.map(word => word.spelling)) }
 
-// The start of a word in each spelling, and the endings that the American one already had.
+// The start of a word in each spelling, and its endings.
 const asked_for = [
   ("behavior", "behaviour", ",s"),
   ("cancel", "cancell", "ed,ing"),
@@ -19,11 +19,14 @@ const asked_for = [
   ("harbor", "harbour", ",s"),
   ("lasagna", "lasagne", ",s"),
   ("license", "licence", ",s"),
+  ("licorice", "liquorice", ""),
   ("mold", "mould", ",s,ed,ing,y,ier,iest"),
   ("mustache", "moustache", ",s"),
   ("neighbor", "neighbour", ",s"),
   ("omelet", "omelette", ",s"),
-  ("organiz", "organis", "e,es,ed,ing"),
+  ("organiz", "organis", "e,es,ed,ing,ation,ations"),
+  ("plow", "plough", "ed,ing"),
+  ("practic", "practis", "ed,ing"),
   ("program", "programme", ",s"),
   ("pajamas", "pyjamas", ""),
   ("realiz", "realis", "e,es,ed,ing"),

@@ -28,7 +28,11 @@ test "it has the everyday words that were once refused" {
   listed = all_words()
   everyday = """
     should aced cede fazed threaded welfare warfare affordable credible geared surfaced endings
-    leafing
+    leafing administration authority beginnings ceded child commercial consumer cultural democracy
+    development difficulty discussion dyes economic emailed environment environmental executive
+    generation individual international investment majority management mornings movement national
+    participant particularly performance politics population production professional relationship
+    religious response responsibility security traditional treatment
     """
   expect words_in(everyday).filter(it => not listed.has(it)) == []
 }

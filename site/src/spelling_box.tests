@@ -31,6 +31,17 @@ test "either spelling is accepted, and stays as it was typed" {
   expect lyric(tab) == "COLOURFUL FLEABAG"
 }
 
+test "CHILD, CEDED and PLOUGHED are accepted, with the box clear" {
+  (number, words, result) = each(
+    (72, "CHILD OF BAMBOOZLED ", "3 words, 1 over par."),
+    (341, "CAKE CEDED ", "2 words, right on par."),
+    (1, "GAS PLOUGHED EARWIG ", "3 words, 1 over par."),
+  )
+  tab = open_tab(jingle(number))
+  tab.type("Your word", words)
+  expect tab.texts(css(".result strong")) == [result]
+}
+
 fn songbook_words(tab: BrowserTab, shelf: Str) -> List<Text> {
   index = tab.texts(css("dialog h3")).find(shelf) else panic("the songbook has that shelf")
   tab.texts(css("dialog section:nth-of-type({index + 1}) .small"))
