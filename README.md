@@ -121,7 +121,7 @@ The proofs stop short of the page and the sound. These are only tested:
 - that a finished sheet counts as the best in an older save, or where the saved best was dropped;
 - the calendar and its marks, the notes left, recording which tune changed last, and the order of older saves;
 - that each tune picked for the gig book's list gets its row, unless nothing that's saved for it is usable;
-- which words are pairs and which side each is on, that every word from before the box is still listed, and that leaving out a spelling never empties a shelf of the Songbook or hides the word that a hint gives;
+- which words are pairs and which side each is on, that every word from an earlier release is still listed, that 900 common words are listed with their endings, and that leaving out a spelling never empties a shelf of the Songbook or hides the word that a hint gives;
 - that the box is remembered, that hints follow it and keep their thumps, and that it leaves the sheet, the best and the count of hints alone. The code that accepts a word is never told of the box;
 - how ties in placing a word are settled. landing.tests plays small sheets against a model that tries every arrangement;
 - that typing doesn't lag. test/typing.mjs times each key in the built site, on three crowded epics that were picked to be slow. test/gig_book.mjs times typing, opening the gig book and turning a month, with three years of days and a thousand epics saved;
@@ -135,10 +135,10 @@ The proofs stop short of the page and the sound. These are only tested:
 
 ## Choices that the brief left open
 
-- The list has about 15,800 words, made from a vocabulary that was written for this page and English's regular endings. No dictionary has checked its spelling. It isn't a full dictionary, and par is the fewest *listed* words.
-- vocabulary/pairs.txt has 120 pairs of spellings, with each ending written out. Words that are only sometimes spelled differently, such as METER and DISK, aren't paired.
+- The list has about 16,000 words, made from a vocabulary that was written for this page and English's regular endings. No dictionary has checked its spelling. It isn't a full dictionary, it has no names, and par is the fewest *listed* words.
+- vocabulary/pairs.txt has 127 pairs of spellings, with each ending written out. Words that are only sometimes spelled differently, such as METER, DISK and PRACTICE, aren't paired. Nor is PLOUGH, since PLOW has no notes.
 - A word may be used twice. One with no letter from A to G covers nothing, so it's refused.
-- Melodies are written from vocabulary/favorites.txt, so changing that file changes every seed's tune. Adding to the other files can only lower a par, and a saved best is then measured against the lower one. New words belong in latecomers.txt, where they can't take a hint from an older word with the same notes.
+- Melodies are written from vocabulary/favorites.txt, so changing that file changes every seed's tune. Adding to the other files can only lower a par, and a saved best is then measured against the lower one. New words, a new pair's among them, belong at the end of latecomers.txt, each with its endings written out, where they can't take a hint from an older word with the same notes.
 - A saved word that's unlisted or out of place is dropped, and a count of hints stops at 4,294,967,295.
 - The singer guesses pronunciation from spelling, and often gets it wrong.
 

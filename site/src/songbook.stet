@@ -1,6 +1,5 @@
 // The built-in list of words.
 import ./covering { fits, stands_in_for }
-import ./dialect { pairs }
 import ./endings { with_ending, with_ing, with_s }
 import ./words { Note, Word }
 
@@ -93,10 +92,6 @@ fn all_words() -> List<Word> {
 
   for spelling in with_endings() { spellings.add(spelling) }
   for spelling in latecomers.words() { spellings.add(spelling) }
-  for pair in pairs() {
-    spellings.add(pair.american)
-    spellings.add(pair.british)
-  }
 
   var listed = List<Word>()
   for spelling in spellings {

@@ -24,6 +24,10 @@ test "the 15,721 words from before British spelling are still listed first, in t
   expect codec.hex(sha256.sha256(written(all_words()[..15_721])))[..16] == "dc4873f679c6a119"
 }
 
+test "the 15,835 words from before CHILD are still listed first, in their order" {
+  expect codec.hex(sha256.sha256(written(all_words()[..15_835])))[..16] == "ffb9df4bdec8d93e"
+}
+
 test "it has the everyday words that were once refused" {
   listed = all_words()
   everyday = """

@@ -25,6 +25,7 @@ labeled/labelled labeling/labelling
 labor/labour labors/labours labored/laboured laboring/labouring
 lasagna/lasagne lasagnas/lasagnes
 license/licence licenses/licences
+licorice/liquorice
 marvelous/marvellous
 meager/meagre
 modeled/modelled modeling/modelling
@@ -36,8 +37,11 @@ odor/odour
 offense/offence offenses/offences
 omelet/omelette omelets/omelettes
 organize/organise organizes/organises organized/organised organizing/organising
+organization/organisation organizations/organisations
 pajamas/pyjamas
 pedaled/pedalled pedaling/pedalling
+plowed/ploughed plowing/ploughing
+practiced/practised practicing/practising
 program/programme programs/programmes
 realize/realise realizes/realises realized/realised realizing/realising
 recognize/recognise recognizes/recognises recognized/recognised recognizing/recognising
