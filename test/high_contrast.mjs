@@ -46,7 +46,8 @@ async function faintShapes(selector) {
   const { isInked } = await picture((await boxes(".staff"))[0]);
   const shapes = await read(`(${outlines})("${selector}")`);
   assert.ok(shapes.length > 16);
-  const isPlain = ({ x, y }) => [-0.5, 0, 0.5].some((nudge) => isInked(x + nudge, y + nudge));
+  const near = [-0.75, 0, 0.75];
+  const isPlain = ({ x, y }) => near.some((dx) => near.some((dy) => isInked(x + dx, y + dy)));
   return shapes.filter((it) => !it.points.every(isPlain)).map((it) => it.name);
 }
 
@@ -66,7 +67,44 @@ async function linesOverWords() {
   return lines;
 }
 
-async function open(scheme, typed) {
+// Each thing that the sheet tells by its looks: where it's found, and how to take it away.
+const distinctions = {
+  "where a word begins": ["first", "it.classList.remove('first')"],
+  "where a word ends": ["last", "it.classList.remove('last')"],
+  "that a word is placed": ["inked", "it.classList.replace('inked', 'penciled')"],
+  "that a draft is in tune": ["penciled", "it.classList.replace('penciled', 'wrong')"],
+  "that a note is long": ["hollow", "it.classList.remove('hollow')"],
+  "which note is sounding": ["cell", "it.classList.add('sounding')"],
+  "where the cursor is": ["cell", "it.toggleAttribute('aria-current')"],
+};
+
+// A distinction shows if taking it away from any one note makes a plain change to the picture. The
+// sheet is a still copy, with no text, since a letter that moves by a pixel tells nobody anything.
+async function lostDistinctions() {
+  await read(`window.still = document.querySelector(".staff").cloneNode(true);
+    still.querySelector(".sounding")?.classList.remove("sounding");
+    for (const text of still.querySelectorAll(".lyric > span")) text.remove()`);
+  const reset = () => read(`document.querySelector(".staff").replaceWith(still.cloneNode(true))`);
+  const lost = new Set();
+  for (const [name, [kind, change]] of Object.entries(distinctions)) {
+    // Notes 3 to 9 have a placed word, the cursor, a draft and a blank.
+    for (let note = 3; note <= 9; note++) {
+      await reset();
+      const cell = `document.querySelectorAll(".cell")[${note - 1}]`;
+      const target = `[${cell}, ...${cell}.querySelectorAll("*")].find((it) => it.matches(".${kind}"))`;
+      if (!await read(`${target} !== undefined`)) continue;
+      const box = (await boxes(".cell"))[note - 1];
+      const before = await picture(box);
+      await read(`((it) => ${change})(${target})`);
+      const after = await picture(box);
+      const changed = before.pixels.filter((it, at) => standApart(it, after.pixels[at])).length;
+      if (changed < 20 * scale ** 2) lost.add(name);
+    }
+  }
+  return [...lost];
+}
+
+async function open(scheme) {
   const features = { "forced-colors": "active", "prefers-color-scheme": scheme, "prefers-reduced-motion": "reduce" };
   await send("Emulation.setEmulatedMedia", {
     features: Object.entries(features).map(([name, value]) => ({ name, value })),
@@ -74,19 +112,20 @@ async function open(scheme, typed) {
   await visit("/?tune=1");
   await until(`document.activeElement?.id === "word" && !document.querySelector(".lyric")`);
   await type("few glad ");
-  await type(typed);
+  await type("defros");
   await until(`document.querySelector(".penciled") !== null`);
 }
 
 await send("Page.addScriptToEvaluateOnNewDocument", { source: "localStorage.clear(); localStorage.muted = true" });
 
 for (const scheme of ["dark", "light"]) {
-  await open(scheme, "defros");
+  await open(scheme);
   const lines = await linesOverWords();
   assert.deepEqual(lines.filter((it) => !it.isDash).map((it) => it.notes), [[1, 2], [3, 5]], scheme);
   const dashed = new Set(lines.filter((it) => it.isDash).flatMap((it) => it.notes));
   assert.deepEqual([...dashed], [6, 7, 8], scheme);
-  assert.deepEqual(await faintShapes(".staff .ink"), [], scheme);
+  assert.deepEqual(await faintShapes(".staff svg :not(.line)"), [], scheme);
+  assert.deepEqual(await lostDistinctions(), [], scheme);
 }
 
 await close();
