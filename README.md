@@ -64,6 +64,10 @@ These must always hold:
 - Every best that's shown covers its tune with listed words, and is measured against the true par, whatever the save holds.
 - The streaks count exactly the days whose tune was finished on that day.
 
+## High contrast and large text
+
+- In forced colors, the sheet is drawn in the system's colors. A placed word is a solid bar, and one that isn't placed yet has a dashed edge, or a dotted one where it's out of tune. The cursor's note has a frame.
+
 ## Saves
 
 - Each tune has its own entry in the browser's local storage, under a key such as `progress/single-20270108`. A save from before the gig book, which has them all under `progress`, is left as it is. A tune is read from there until it's next played.

@@ -34,7 +34,8 @@ async function picture({ x, y, width, height }) {
 
 // This runs in the page, and gives some points along the outline of each shape.
 function outlines(selector) {
-  return [...document.querySelectorAll(selector)].map((shape) => ({
+  const shown = [...document.querySelectorAll(selector)].filter((it) => it.closest("svg").checkVisibility());
+  return shown.map((shape) => ({
     name: shape.outerHTML,
     points: [0.1, 0.3, 0.5, 0.7, 0.9].map((part) => DOMPoint
       .fromPoint(shape.getPointAtLength(part * shape.getTotalLength()))

@@ -84,6 +84,24 @@ svg { display: block; height: var(--staff-height); fill: var(--ink) }
 .lyric.first { margin-left: 3px; border-start-start-radius: 10px; border-end-start-radius: 10px }
 .lyric.last { margin-right: 3px; border-start-end-radius: 10px; border-end-end-radius: 10px }
 
+/* Forced colors drop backgrounds and leave pictures alone, so here the sheet is drawn in the system's
+   own colors. A placed word is a solid bar, a draft has a broken edge, and the cursor has a frame. */
+@media (forced-colors: active) {
+  .staff, .cell { --ink: CanvasText; --paper: Canvas; --note: Canvas; forced-color-adjust: none }
+  .cell { border: 0; background: none; outline-color: CanvasText }
+  .cell[aria-current] { background: none; box-shadow: inset 0 0 0 3px Highlight }
+  .sounding .letter { box-shadow: none }
+  .line { stroke: CanvasText }
+  .head { fill: CanvasText }
+  .ends-bar::after, .blank { border-color: CanvasText }
+
+  .lyric.inked { color: Canvas }
+  .lyric.penciled, .lyric.wrong { border-block: 2px dashed; background: none; color: CanvasText }
+  .lyric.wrong { border-block-style: dotted }
+  .lyric.first:not(.inked) { border-left: 2px solid }
+  .lyric.last:not(.inked) { border-right: 2px solid }
+}
+
 @media (max-width: 860px) {
   .staff { grid-template-columns: 100% }
   .phrase:nth-child(even) .clef { display: block }
