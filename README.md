@@ -67,6 +67,7 @@ These must always hold:
 ## High contrast and large text
 
 - In forced colors, the sheet is drawn in the system's colors. A placed word is a solid bar, and one that isn't placed yet has a dashed edge, or a dotted one where it's out of tune. The cursor's note has a frame.
+- On a screen 390 pixels wide, everything fits at any font size from 16 to 32, with no sideways scrolling. Rows of buttons and counts wrap. A staff keeps its eight notes and a week its seven days, so the letters on the staff, and the names of months and weekdays, stop growing when they fill it.
 
 ## Saves
 

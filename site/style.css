@@ -38,7 +38,7 @@ main:has(.phrase:nth-child(3)) { --room-for-sheet: 40rem }
 
 .masthead h1 { margin: 0 auto 0 0; color: var(--paper); font-size: clamp(1.25rem, 3vw, 1.7rem); font-weight: 700 }
 
-.picker { display: flex; gap: 0.35rem }
+.picker { display: flex; flex-wrap: wrap; justify-content: center; gap: 0.35rem }
 .picker button { border: 1px solid #4a3d61; background: none; color: var(--paper); white-space: nowrap }
 .picker button:hover { background: #ffffff14 }
 .picker button[aria-pressed="true"] { border-color: var(--lamp); color: var(--lamp) }
@@ -65,24 +65,26 @@ main:has(.phrase:nth-child(3)) { --room-for-sheet: 40rem }
 .sheet-head { display: flex; flex-wrap: wrap; align-items: center; gap: 0.5rem 0.9rem }
 .sheet-head h2 { margin: 0; font-size: 1.1rem }
 
-.transport { display: flex; gap: 0.35rem }
+.transport { display: flex; flex-wrap: wrap; justify-content: center; gap: 0.35rem }
 .paper .transport button.play { min-width: 9.2rem; border: 2px solid var(--ink); background: var(--lamp); font-weight: 700 }
 
-.tally { display: flex; gap: 1.2rem; margin: 0 0 0 auto }
+.tally { display: flex; flex-wrap: wrap; justify-content: center; gap: 0.3rem 1.2rem; margin: 0 0 0 auto }
 .tally div { display: flex; align-items: baseline; gap: 0.4rem }
 .tally dt, .style { color: #6b5f4b }
 .tally dd { margin: 0; font: 700 1.4rem/1 var(--font-heading) }
 
+/* Here and in src/, a limit in vw holds large text to the screen. The usual size never reaches it. */
 @media (max-width: 520px) {
-  .page { padding-inline: 0.4rem }
+  .page { padding-inline: min(0.4rem, 2vw) }
   .tally { margin-inline: auto }
   .sheet-head, .masthead { justify-content: center }
   .masthead { column-gap: 0.5rem }
-  .masthead h1 { margin: 0; font-size: 1.1rem }
+  .masthead h1 { margin: 0; font-size: 1.1rem; text-align: center }
+  .picker { margin-inline: -6px }
   .picker button { padding-inline: 0.55rem; font-size: 0.85rem }
   .picker small { display: none }
   .premise { font-size: 0.85rem; text-align: center }
-  .paper { padding-inline: 0.6rem }
+  .paper { padding-inline: min(0.6rem, 3vw) }
 }
 
 @media (prefers-reduced-motion: reduce) {

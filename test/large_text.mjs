@@ -4,13 +4,13 @@ import assert from "node:assert/strict";
 import { close, read, send, type, until, visit } from "./support/chromium.mjs";
 
 // This runs in the page. Each control, icon and line of text has to be inside the screen, and inside
-// any button or dialog that it's in. A note's letter grows past its button while it's sounding.
+// any button, tile or dialog that it's in. A note's letter grows past its button while it's sounding.
 function misfits() {
   const found = new Set();
   const screen = { left: 0, right: document.documentElement.clientWidth };
 
   function check(name, { left, right, width }, parent) {
-    const holders = ["button", "dialog"].map((it) => parent.closest(it)?.getBoundingClientRect() ?? screen);
+    const holders = ["button, .days > *, .streaks div", "dialog"].map((it) => parent.closest(it)?.getBoundingClientRect() ?? screen);
     const isInside = (holder) => left > holder.left - 0.5 && right < holder.right + 0.5;
     if (width > 0 && ![screen, ...holders].every(isInside)) found.add(`"${name}" sticks out`);
   }

@@ -1,9 +1,10 @@
 header { display: flex; align-items: center; justify-content: space-between; margin-bottom: 0.4rem }
 header button { border: 1px solid #cdbf9f; background: #f3e7c9; color: var(--ink) }
-h3 { margin: 0; font: 700 1.1rem var(--font-heading) }
+h3 { margin: 0; font: 700 min(1.1rem, 7vw) var(--font-heading); text-align: center }
 
 .days { display: grid; grid-template-columns: repeat(7, minmax(0, 1fr)); gap: 3px; text-align: center }
 .days small, .legend { color: #6b5f4b }
+.days small { font-size: min(var(--small), 4.6vw) }
 
 .day {
   display: flex;
@@ -28,5 +29,5 @@ h3 { margin: 0; font: 700 1.1rem var(--font-heading) }
 .day[aria-current] { box-shadow: 0 0 0 2px #b8423a; font-weight: 800; text-decoration: underline }
 .day:not(:disabled):hover { filter: brightness(0.94) }
 
-.legend { display: flex; justify-content: center; gap: 1rem; margin: 0.5rem 0 0; font-size: 0.85rem }
+.legend { display: flex; flex-wrap: wrap; justify-content: center; gap: 0 1rem; margin: 0.5rem 0 0; font-size: 0.85rem }
 .legend span { display: flex; align-items: center; gap: 0.25rem }

@@ -7,9 +7,9 @@
   max-width: none;
   max-height: calc(100dvh - 2rem);
   margin-block: 1rem auto;
-  padding: 1rem;
+  padding: min(1rem, 5vw);
   border: 0;
-  border-inline-start: 0.6rem solid #b8423a;
+  border-inline-start: min(0.6rem, 3vw) solid #b8423a;
   background: var(--paper);
   color: var(--ink);
 }
@@ -18,7 +18,7 @@ header { display: flex; align-items: center; justify-content: space-between; gap
 header button { border: 1px solid #cdbf9f; background: #f3e7c9; color: var(--ink) }
 h2 { margin: 0; font: 700 1.5rem var(--font-heading) }
 
-.streaks { display: grid; grid-template-columns: 1fr 1fr; gap: 0.6rem; margin: 0.6rem 0 0.8rem }
+.streaks { display: grid; grid-template-columns: repeat(auto-fit, minmax(7rem, 1fr)); gap: 0.6rem; margin: 0.6rem 0 0.8rem }
 .streaks div { padding: 0.5rem 0.8rem; border-radius: var(--radius); background: var(--ink) }
 .streaks dt { color: #d9cfe8 }
 .streaks dd { margin: 0; color: var(--lamp); font: 700 1.4rem/1.2 var(--font-heading) }

@@ -109,6 +109,6 @@ svg { display: block; height: var(--staff-height); fill: var(--ink) }
 
 @media (max-width: 520px) {
   .staff { --staff-height: 64px }
-  .letter { width: 1.7rem; height: 1.7rem; margin-bottom: 5px; font-size: 0.95rem }
-  .lyric, .blank { min-height: 1.8rem; font-size: 0.7rem }
+  .letter { width: min(1.7rem, 9vw); height: min(1.7rem, 9vw); margin-bottom: 5px; font-size: min(0.95rem, 6vw) }
+  .lyric, .blank { min-height: 1.8rem; font-size: min(0.7rem, 4.5vw) }
 }

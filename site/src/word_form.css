@@ -15,7 +15,7 @@ input {
 
 input::placeholder { font-weight: 400; letter-spacing: 0; text-transform: none }
 button { height: 3rem }
-.tools { display: flex; gap: 0.5rem }
+.tools { display: flex; flex-wrap: wrap; justify-content: center; gap: 0.5rem }
 
 .remark { min-height: 1.5em; margin: 0; text-align: center; font-size: 1rem; overflow-wrap: anywhere }
 .refused { color: #b02a1e; font-weight: 700; animation: shake 0.3s }
