@@ -41,7 +41,8 @@ pub fn first_usable(bests: [SavedFinish], listed: [Word], tune: [Note]) -> Ranke
   none
 }
 
-// Adds a finish at the bottom, where it's the best only for a page that can use no other.
+// Adds a finish at the bottom, where it's the best only for a page that can use no other. It adds
+// no lyric twice, since a sheet with an unknown word is offered again at each hint.
 pub fn with_fallback(bests: [SavedFinish], finish: Finish) -> List<SavedFinish> {
   claim result.size > 0 and every saved in bests { result.has(saved) }
   claim every listed: List<Word> {
@@ -62,6 +63,7 @@ pub fn with_fallback(bests: [SavedFinish], finish: Finish) -> List<SavedFinish> 
 
   saved = finish.saved()
   if bests.find_where(it => it.lyric == saved.lyric) is some(rank) {
+    // The same lyric is already there, so any page that could use this one has a best.
     spec twin = Finish {
       lyric: finish.lyric,
       hint_count: bests[rank].hint_count,
@@ -77,9 +79,7 @@ pub fn with_fallback(bests: [SavedFinish], finish: Finish) -> List<SavedFinish> 
     return bests
   }
 
-  extended = bests + [saved]
-  prove extended[bests.size] == finish.saved() and extended[..bests.size] == bests
-  extended
+  bests + [saved]
 }
 
 // If the finish is this page's new best, it goes above the old one, and then climbs past those that
@@ -98,6 +98,7 @@ pub fn with_finish(
     is_best_of(finish, result, listed, tune)
   }
 
+  // A page that knows more words keeps its best, unless this beats it.
   claim every more: List<Word> {
     every was: Finish {
       if (every word in listed { more.has(word) }) and is_best_of(was, bests, more, tune) {

@@ -165,20 +165,6 @@ pub fn Progress.keep_stand_in(edit self, listed: [Word], tune: [Note]) {
   }
 
   (unknown, shown) = (@unknown_lyric(listed, tune), @sheet(listed, tune).lyric())
-  prove every more: List<Word> {
-    every sheet: Sheet {
-      if sheet.tune == tune
-          and sheet.has_only(more)
-          and is_save_of(@words, sheet)
-          and @sheet(more, tune).lyric() returns some(lyric) {
-        sheet.is_finished()
-          and lyric == sheet.words()
-          and is_covering(lyric, more, tune)
-          and (unknown == lyric or (unknown is none and shown == lyric))
-      }
-    }
-  }
-
   if unknown is some(lyric) { bests = with_fallback(bests, @finish_with(lyric)) }
   prove are_unusable(bests, listed, tune)
   spec between = bests
@@ -222,10 +208,6 @@ fn Progress.unknown_lyric(self, listed: [Word], tune: [Note]) -> List<Word>? {
         Word.of(saved.spelling) == word and its_own_words.has(word)
       }
     }
-  }
-
-  prove every sheet: Sheet {
-    if is_save_of(@words, sheet) { sheet.has_only(its_own_words) }
   }
 
   lyric = try @sheet(its_own_words, tune).lyric()
