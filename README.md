@@ -83,15 +83,16 @@ These must always hold:
 - Hints and "the best you can do" leave the words where they are. A later word that moves them may do better: on Single no. 1, with FEW on note 8 and GLAD on note 3, the line says 7 words, and it can be finished in 5.
 - After midnight, the bare address opens the new day's tune, and yesterday's words are kept.
 - A browser has no lock on its storage, so if two tabs save the same tune within a few milliseconds, one save may be lost. While storage is full, the page says so, and what it couldn't save lasts until a reload, or until another tab saves that tune.
-- A tab from a release before this rule for unknown words, or a rollback to one, is past helping. When it saves a tune, it keeps only the top best, and only if it knows its words. These are the releases that refuse CHILD, so reload any such tab before playing in it.
-- A word on the sheet that a page doesn't know isn't shown, and goes when that page next saves the sheet's words. Only bests are kept.
+- A tab from an earlier release, one that refuses CHILD, can still lose a best, and so can a rollback to one. When it saves a tune, it keeps only the top best, and only if it knows its words. Reload such a tab before playing in it.
+- A word on the sheet that a page doesn't know isn't shown, and goes when that page next saves the sheet's words.
+- A finished sheet that stands in for a hidden best is kept only if it's changed on a page where it stands in. A page that shows the real best doesn't keep it.
 - The page from before the gig book, in a tab that's still open or after a rollback, sees only the older save. It can't harm a tune that has been played since, but its Start over still loses the finish of one that hasn't.
 
 ## The rules
 
 The rules in this table are proved. A *covering* is a row of listed words that sounds the whole tune, and the *sheet* is the tune with the player's words under it.
 
-The proofs say that an answer is right, and not that the page never crashes or hangs. They hold for any list of words, so long as the list stays the same. A tab that's still open from a release with fewer words can lose a best or a word that it doesn't know (see REVIEWS.md).
+The proofs say that an answer is right, and not that the page never crashes or hangs. They hold for any list of words. Each is about one list, unless it names a page with other words.
 
 | Rule | Where |
 |-|-|
@@ -113,6 +114,7 @@ The proofs say that an answer is right, and not that the page never crashes or h
 | When the band respells a word, it uses the box's spelling if that's listed and plays the same notes. Otherwise it leaves the word alone. In either spelling, the par lyric covers the tune and makes par. | dialect.stet, round.stet |
 | The words that are saved from a sheet load as they were. No list of saved words can crash the loading, and taking a hint can't overflow a saved count. | progress.stet |
 | A finish becomes the best by the rule in "Your best". Once a tune has a best, no other word, hint, erasing or look at the answer changes it or loses it. | deeds.stet |
+| Whatever words a page knows, no play on it takes a best out of the save. On any page that knows those words and more, including the ones on the saved sheet, the best stays just as it was, or gives way to one that beats it by that rule. That's for a sheet as a page saves it, and not one that's edited by hand. | deeds.stet, bests.stet |
 | Whatever the save holds, a best covers its own tune with listed words, and is measured against the true par, both under the sheet and in the gig book. A best that was saved loads as it was, and Bring it back gives just that lyric. | finish.stet, round.stet, gigs.stet |
 | A tune is a day's just when it's a single whose number is that date, in eight digits. | tune_names.stet |
 | A day counts just when a finish of its tune is recorded with that date, and no play takes that back. The streak is the whole run of such days that ends today, or else yesterday. "Longest" is the longest such run. | deeds.stet, streaks.stet |
@@ -122,15 +124,17 @@ The proofs stop short of the page and the sound. These are only tested:
 
 - that each key and button makes the right call, through game.stet and round.stet, and all that the page shows. game.tests plays eight tunes against a plain model, and reads back the words, par, the door, the hints and "You can still make par" after each move;
 - which moves are recorded as a finish, and with what date, and that each is added to the newest save. deeds.tests plays two tabs over two days against a plain model, and reads back the bests, the marks and the streaks;
+- that a page which knows every word has just the best that all the finishes give, and that a saved best gets no worse on a page with fewer or other words. progress.tests plays drawn moves on four such pages against a plain model;
 - that each move's words are saved, that each hint is counted, and that only a finish gives a tune its first best;
-- that a finished sheet counts as the best in an older save, or where the saved best was dropped;
+- that a finished sheet counts as the best in an older save, or where no saved best can be shown;
 - the calendar and its marks, the notes left, recording which tune changed last, and the order of older saves;
 - that each tune picked for the gig book's list gets its row, unless nothing that's saved for it is usable;
 - which words are pairs and which side each is on, that every word from an earlier release is still listed, that 900 common words are listed with their endings, and that leaving out a spelling never empties a shelf of the Songbook or hides the word that a hint gives;
 - that the box is remembered, that hints follow it and keep their thumps, and that it leaves the sheet, the best and the count of hints alone. The code that accepts a word is never told of the box;
 - how ties in placing a word are settled. landing.tests plays small sheets against a model that tries every arrangement;
 - that typing doesn't lag. test/typing.mjs times each key in the built site, on three crowded epics that were picked to be slow. test/gig_book.mjs times typing, opening the gig book and turning a month, with three years of days and a thousand epics saved;
-- which presses choose a note, where the cursor goes after a word, what stays in the field, where the focus goes, and ", answer seen";
+- which presses choose a note, where the cursor goes after a word, what stays in the field, where the focus goes, and ", answer seen". app.tests clicks each kind of control on an unfinished sheet, and looks for the focus in the field;
+- high contrast and large text. test/high_contrast.mjs reads the sheet back from pictures in Chromium's forced colors, dark and light. test/large_text.mjs measures nine screens at each font size from 16 to 32;
 - that the built-in list lets the band finish writing any tune, and has a word for each note alone, so that a hint can fill any gap. The page would panic if either were false;
 - that a seed's tune doesn't change, which is checked for 300 of them;
 - which tune is today's, and that Back and Forward find the same tunes on a later day;
@@ -149,6 +153,6 @@ The proofs stop short of the page and the sound. These are only tested:
 
 ## The code
 
-It's all in site/src. The rules are in the files above, and round.stet ties them into the one value that the page plays on. layout.stet is the search that makes room, and proofs/ has the lemmas about it. The state is in game.stet, tunes.stet, player.stet and spelling_box.stet, saves.stet keeps it in the browser, every change to a save goes through deeds.stet, and the views start at app.stet. scene/ draws the house and the band. audio/ turns a lyric into samples with plain functions, and only its speaker.stet touches the browser.
+It's all in site/src. The rules are in the files above, and round.stet ties them into the one value that the page plays on. layout.stet is the search that makes room, and proofs/ has the lemmas about it. The state is in game.stet, tunes.stet, player.stet and spelling_box.stet, saves.stet keeps it in the browser, every change to a save goes through deeds.stet, bests.stet ranks a tune's bests, and the views start at app.stet. scene/ draws the house and the band. audio/ turns a lyric into samples with plain functions, and only its speaker.stet touches the browser.
 
 Of Stet's parts, the page uses the look, icons, dialog and toasts. It leaves out combobox, since suggesting words as you type would solve the puzzle, and tabs, since the buttons at the top make new tunes and don't switch between panels. The gig book leaves out data_table, since its list has one fixed order and each row is a single button. A table would also need every row's result at once, which takes seconds for a thousand tunes, where a loop with `row_height` judges only those in sight. The calendar is written by hand, since this copy of Stet has no date_picker.
