@@ -73,7 +73,7 @@ fn best_on(release: Release, saved: Progress) -> Finish? {
   open(release, saved).best(Progress { ..saved, words: [] })
 }
 
-test "no page's play harms a best, whatever words each page knows" (moves: List<(Release, Move)>) {
+fn play_against_model(moves: [(Release, Move)]) {
   var saved = Progress {}, true_best: Finish? = none, hint_count = 0, has_seen_answer = false
   for (release, move) in moves {
     before = copy saved
@@ -93,4 +93,18 @@ test "no page's play harms a best, whatever words each page knows" (moves: List<
       expect best_on(page, saved) is some(now) and by_usual_rule(was, now) == now
     }
   }
+}
+
+test "no page's play harms a best, whatever words each page knows" (moves: List<(Release, Move)>) {
+  play_against_model(moves)
+}
+
+test "a sheet that's kept in place of a best isn't passed by a worse finish" {
+  play_against_model([
+    (:with_ace, :sing(:of_a_cry_he, :of_ace)),
+    (:latest, :sing(:face, :far_ice)),
+    (:latest, :sing(:far_cry_he, :face)),
+    (:first, :bring_back),
+    (:with_ace, :sing(:face, :of_a_cry_he)),
+  ])
 }
