@@ -17,6 +17,18 @@ pub spec fn is_best_of(best: Finish, bests: [SavedFinish], listed: [Word], tune:
   }
 }
 
+// The page's best is `was`, or one that beats it.
+pub spec fn is_no_worse_than(
+  was: Finish,
+  bests: [SavedFinish],
+  listed: [Word],
+  tune: [Note],
+) -> Bool {
+  any now: Finish {
+    is_best_of(now, bests, listed, tune) and (now == was or now.beats(was))
+  }
+}
+
 pub data Ranked { rank: Int, finish: Finish }
 
 pub fn first_usable(bests: [SavedFinish], listed: [Word], tune: [Note]) -> Ranked? {
@@ -41,9 +53,19 @@ pub fn first_usable(bests: [SavedFinish], listed: [Word], tune: [Note]) -> Ranke
   none
 }
 
-// Adds a finish at the bottom, where it's the best only for a page that can use no other. It adds
-// no lyric twice, since a sheet with an unknown word is offered again at each hint.
-pub fn with_fallback(bests: [SavedFinish], finish: Finish) -> List<SavedFinish> {
+// The rank that a finish reaches from `start`, by climbing past each best that it beats.
+fn climb(bests: [SavedFinish], start: Int, saved: SavedFinish) -> Int {
+  proved require 0 <= start <= bests.size
+  claim 0 <= result <= start and every passed in result..start { saved.beats(bests[passed]) }
+
+  var rank = start
+  while rank > 0 and saved.beats(bests[rank - 1]) { rank -= 1 }
+  rank
+}
+
+// Adds a finish that stood in for a best, which climbs from the bottom. It adds no lyric twice,
+// since a sheet with an unknown word is offered again at each hint.
+pub fn with_stand_in(bests: [SavedFinish], finish: Finish) -> List<SavedFinish> {
   claim result.size > 0 and every saved in bests { result.has(saved) }
   claim every listed: List<Word> {
     every tune: List<Note> {
@@ -55,31 +77,37 @@ pub fn with_fallback(bests: [SavedFinish], finish: Finish) -> List<SavedFinish> 
         }
       } else {
         every was: Finish {
-          if is_best_of(was, bests, listed, tune) { is_best_of(was, result, listed, tune) }
+          if is_best_of(was, bests, listed, tune) {
+            is_best_of(was, result, listed, tune)
+              or (is_best_of(finish, result, listed, tune) and finish.beats(was))
+          }
         }
       }
     }
   }
 
   saved = finish.saved()
-  if bests.find_where(it => it.lyric == saved.lyric) is some(rank) {
+  if bests.find_where(it => it.lyric == saved.lyric) is some(place) {
     // The same lyric is already there, so any page that could use this one has a best.
     spec twin = Finish {
       lyric: finish.lyric,
-      hint_count: bests[rank].hint_count,
-      has_seen_answer: bests[rank].has_seen_answer,
+      hint_count: bests[place].hint_count,
+      has_seen_answer: bests[place].has_seen_answer,
     }
 
     prove every listed: List<Word> {
       every tune: List<Note> {
-        if is_covering(finish.lyric, listed, tune) { bests[rank].reads_as(twin, listed, tune) }
+        if is_covering(finish.lyric, listed, tune) { bests[place].reads_as(twin, listed, tune) }
       }
     }
 
     return bests
   }
 
-  bests + [saved]
+  rank = climb(bests, bests.size, saved)
+  ranked = bests[..rank] + [saved] + bests[rank..]
+  prove ranked[rank] == finish.saved() and ranked[..rank] == bests[..rank]
+  ranked
 }
 
 // If the finish is this page's new best, it goes above the old one, and then climbs past those that
@@ -109,19 +137,13 @@ pub fn with_finish(
   }
 
   saved = finish.saved()
-  var rank = bests.size
+  var start = bests.size
   if first_usable(bests, listed, tune) is some(best) {
     if not saved.beats(bests[best.rank]) { return bests }
-    rank = best.rank
+    start = best.rank
   }
 
-  spec start = rank
-  while rank > 0 and saved.beats(bests[rank - 1]) {
-    invariant 0 <= rank <= start and every passed in rank..start { saved.beats(bests[passed]) }
-
-    rank -= 1
-  }
-
+  rank = climb(bests, start, saved)
   ranked = bests[..rank] + [saved] + bests[rank..]
   prove ranked[rank].reads_as(finish, listed, tune) and ranked[..rank] == bests[..rank]
   ranked

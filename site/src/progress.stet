@@ -1,6 +1,6 @@
 // What's saved of the player's work on one tune.
 import json { Json }
-import ./bests { are_unusable, first_usable, is_best_of, with_fallback }
+import ./bests { are_unusable, first_usable, is_best_of, is_no_worse_than, with_stand_in }
 import ./covering { is_covering }
 import ./entry { look_up }
 import ./finish { Finish, SavedFinish }
@@ -148,7 +148,7 @@ pub fn Progress.keep_stand_in(edit self, listed: [Word], tune: [Note]) {
           and sheet.has_only(more)
           and is_save_of(@words, sheet)
           and (old self).checked_best(more, tune) returns some(was) {
-        is_best_of(was, @bests(), more, tune)
+        is_no_worse_than(was, @bests(), more, tune)
       }
     }
   }
@@ -165,7 +165,7 @@ pub fn Progress.keep_stand_in(edit self, listed: [Word], tune: [Note]) {
   }
 
   (unknown, shown) = (@unknown_lyric(listed, tune), @sheet(listed, tune).lyric())
-  if unknown is some(lyric) { bests = with_fallback(bests, @finish_with(lyric)) }
+  if unknown is some(lyric) { bests = with_stand_in(bests, @finish_with(lyric)) }
   prove are_unusable(bests, listed, tune)
   spec between = bests
   prove every more: List<Word> {
@@ -174,7 +174,7 @@ pub fn Progress.keep_stand_in(edit self, listed: [Word], tune: [Note]) {
           and sheet.has_only(more)
           and is_save_of(@words, sheet)
           and @checked_best(more, tune) returns some(was) {
-        is_best_of(was, between, more, tune)
+        is_no_worse_than(was, between, more, tune)
           or (are_unusable(between, more, tune)
             and is_covering(was.lyric, more, tune)
             and shown == was.lyric
@@ -183,7 +183,7 @@ pub fn Progress.keep_stand_in(edit self, listed: [Word], tune: [Note]) {
     }
   }
 
-  if shown is some(lyric) { bests = with_fallback(bests, @finish_with(lyric)) }
+  if shown is some(lyric) { bests = with_stand_in(bests, @finish_with(lyric)) }
   if not bests.is_empty() { @set_bests(bests) }
 }
 
