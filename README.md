@@ -80,9 +80,11 @@ These must always hold:
 ## Limits
 
 - Erasing has no Undo. Start over, Erase and Backspace act at once, and are saved. Backspace takes the word at or before the cursor, which may not be the last one typed.
+- Bring it back replaces an unfinished attempt, on the sheet and in the save, with no Undo.
 - Hints and "the best you can do" leave the words where they are. A later word that moves them may do better: on Single no. 1, with FEW on note 8 and GLAD on note 3, the line says 7 words, and it can be finished in 5.
 - After midnight, the bare address opens the new day's tune, and yesterday's words are kept.
-- A browser has no lock on its storage, so if two tabs save the same tune within a few milliseconds, one save may be lost. While storage is full, the page says so, and what it couldn't save lasts until a reload, or until another tab saves that tune.
+- A browser has no lock on its storage, so if two tabs save the same tune within a few milliseconds, one save may be lost.
+- What can't be saved while storage is full lasts until a reload, or until another tab saves that tune. The notice of that comes only once, so a later finish and its streak day can be lost unannounced.
 - A tab from an earlier release, one that refuses CHILD, can still lose a best, and so can a rollback to one. When it saves a tune, it keeps only the top best, and only if it knows its words. Reload such a tab before playing in it.
 - A word on the sheet that a page doesn't know isn't shown, and goes when that page next saves the sheet's words.
 - A finished sheet that stands in for a hidden best is kept only if it's changed on a page where it stands in. A page that shows the real best doesn't keep it.
