@@ -1,11 +1,12 @@
 import test_tabs { BrowserTab, css, open_blank_tab, open_tab, wait }
 import ./audio/quiet { QuietSpeaker }
+import ./page_helpers { is_muted, letters, notes_left }
 
 with test_tabs, Speaker = QuietSpeaker {}
 
 test "the staff shows the tune's letters, each at its own height" {
   tab = open_tab("/?tune=1")
-  expect tab.texts(css(".letter")).join("") == "FEGADDEFEDBACBFG"
+  expect letters(tab) == "FEGADDEFEDBACBFG"
 
   // F is in the bottom space, E is on the bottom line, and G is on the next.
   for (index, height) in [(2, "53"), (3, "58"), (4, "48")] {
@@ -78,7 +79,7 @@ test "notes in the upper octave are drawn at the top of the staff" {
 
 type Screen = typing | songbook | finale
 
-fn open_at(screen: Screen, browser: Str) -> BrowserTab {
+fn open_screen(screen: Screen, browser: Str) -> BrowserTab {
   tab = open_tab("/?tune=1", browser: browser)
   tab.paste("Your word", "few glad ")
   match screen {
@@ -99,11 +100,11 @@ test "whichever control the keyboard presses, something still has the focus" {
     (Screen.songbook, "dialog button:not(.small ~ .small)"),
     (Screen.finale, ".finale button, summary"),
   )
-  labels = open_at(screen, "first").texts(css(controls))
+  labels = open_screen(screen, "first").texts(css(controls))
   expect labels.size >= 6
   var losing = List<Text>()
   for index, label in labels {
-    tab = open_at(screen, "number {index}")
+    tab = open_screen(screen, "number {index}")
     tab.press_in(css(controls, text: label), "enter")
     if tab.count(css(":focus")) == 0 { losing.push(label) }
     tab.close()
@@ -117,10 +118,6 @@ fn sing_blind(tab: BrowserTab, word: Str) {
   for letter in word.chars { tab.press("{letter}") }
   tab.press("space")
 }
-
-fn notes_left(tab: BrowserTab) -> Text { tab.texts(css(".tally dd"))[0] }
-
-fn is_muted(tab: BrowserTab) -> Bool { tab.attribute("Mute", "aria-pressed") == "true" }
 
 test "after a click on Mute, typing goes to the field, and after a key the focus stays" {
   tab = open_tab("/?tune=1")

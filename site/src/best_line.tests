@@ -3,6 +3,7 @@ import test_tabs { BrowserTab, css, open_blank_tab, open_tab }
 import ./audio/quiet { QuietSpeaker }
 import ./audio/speaker { Speaker }
 import ./helpers { word, written }
+import ./page_helpers { best_line, on_par, one_over, result_in }
 import ./progress { Progress }
 import ./puzzle { TuneId }
 import ./round { Round }
@@ -10,19 +11,12 @@ import ./songbook { Songbook }
 
 with test_tabs, Speaker = QuietSpeaker {}
 
-const on_par = "lifeguard defrosted bacon bullfrog "
-const one_over = "few glad defrosted bacon bullfrog "
-
 // What a save from before the gig book had for that lyric, with two hints.
 const older_save = """
   \{"single-1":\{"words":[\{"start":0,"spelling":"few"},\{"start":2,"spelling":"glad"},
   \{"start":5,"spelling":"defrosted"},\{"start":10,"spelling":"bacon"},
   \{"start":13,"spelling":"bullfrog"}],"listens":\{"bacon":1},"peeks":1}}
   """
-
-fn best_line(tab: BrowserTab) -> Text { tab.texts(css(".best p")).join("") }
-
-fn result_in(tab: BrowserTab) -> Text { tab.texts(css(".result strong"))[0] }
 
 test "a best outlasts Start over and a reload, and only fewer words replace it" {
   tab = open_tab("/?tune=1")

@@ -2,20 +2,18 @@ import random
 import test_tabs { BrowserTab, css, open_tab, wait }
 import ./audio/quiet { QuietSpeaker }
 import ./audio/speaker { Speaker }
+import ./page_helpers { on_par, one_over, result_in, two_over }
 
 with test_tabs, Speaker = QuietSpeaker {}
 
-const on_par = "lifeguard defrosted bacon bullfrog "
-const two_over = "lifeguard defrosted back by if go "
-
-fn finish_with(words: Str) -> BrowserTab {
+fn open_finished(words: Str) -> BrowserTab {
   tab = open_tab("/?tune=1")
   tab.type("Your word", words)
   tab
 }
 
 test "other words than the band's can make par" {
-  tab = finish_with("lifeguard defied black bullfrog ")
+  tab = open_finished("lifeguard defied black bullfrog ")
   expect tab.texts(css(".karaoke")) == ["LIFEGUARD DEFIED BLACK BULLFROG"]
   expect tab.texts(css(".result")) == ["4 words, right on par. The songbook has no shorter way."]
   expect tab.count(css("details")) == 0
@@ -39,7 +37,7 @@ test "words after the end of a lyric don't come back with the field" {
 }
 
 test "a longer lyric is accepted, and a par one is there to see" {
-  tab = finish_with(two_over)
+  tab = open_finished(two_over)
   expect tab.texts(css(".result")) == ["6 words, 2 over par. The band loves it anyway."]
   tab.click("Show a lyric that makes par")
   expect tab.is_visible("LIFEGUARD DEFROSTED BACON BULLFROG")
@@ -52,8 +50,6 @@ test "each listen at the door, and each look in the songbook, counts as a hint" 
   expect tab.texts(css(".result strong")) == ["4 words, right on par, with 3 hints."]
 }
 
-fn result_in(tab: BrowserTab) -> Text { tab.texts(css(".result strong"))[0] }
-
 test "WELFARE and SHOULD can be sung" {
   tab = open_tab("/?tune=79&length=jingle")
   tab.type("Your word", "A RED WELFARE SHOULD ")
@@ -63,7 +59,7 @@ test "WELFARE and SHOULD can be sung" {
 test "reading the answer stays in that tune's result and its challenge" {
   tab = open_tab("/?tune=1")
   tab.click("Hint")
-  tab.type("Your word", "few glad defrosted bacon bullfrog ")
+  tab.type("Your word", one_over)
   expect result_in(tab) == "5 words, 1 over par, with 1 hint."
   tab.click("Show a lyric that makes par")
   expect result_in(tab) == "5 words, 1 over par, with 1 hint, answer seen."
@@ -88,7 +84,7 @@ test "a result says that the answer was seen just when that tune's has ever been
     ("/?tune=1&length=jingle", "go a go he do he a go ", "GARGLED EARWIG"),
   ]
   var rng = random.new(each(1, 2, 3)), seen = [false, false], current = 0
-  var tab = finish_with(two_over)
+  var tab = open_finished(two_over)
   for _ in 0..14 {
     match Move.all[rng.below(Move.all.size)] {
       :show_or_hide => tab.click("Show a lyric that makes par")
@@ -110,7 +106,7 @@ test "a result says that the answer was seen just when that tune's has ever been
 
 // This is disco, where a bar takes just over two seconds. The count is one, and each part is four.
 test "the band sings the player's own words, and the singer rests during the solo" {
-  tab = finish_with(two_over)
+  tab = open_finished(two_over)
   song = Speaker.play.calls[Speaker.play.calls.size - 1].args.score
   expect song.vocals[0].sounds.map(it => it.phoneme.name).join(" ").ends_with("ih f g oh w")
 
@@ -126,7 +122,7 @@ test "the band sings the player's own words, and the singer rests during the sol
 
 test "leaving the finale shuts the door and stops the band" {
   (button, words_left) = each(("Erase BACON", "3"), ("Start over", "0"), ("Next tune", "0"))
-  tab = finish_with(on_par)
+  tab = open_finished(on_par)
   wait(3s)
   tab.click("Note 12, A, in BACON")
   tab.click(button)
@@ -138,14 +134,14 @@ test "leaving the finale shuts the door and stops the band" {
 }
 
 test "the band stops if another tab starts over" {
-  tab = finish_with(on_par)
+  tab = open_finished(on_par)
   wait(3s)
   open_tab("/?tune=1").click("Start over")
   expect tab.count(css(".house.open, .bubble")) == 0 and tab.is_visible("Play the tune")
 }
 
 test "a finished song waits to be played again after a reload" {
-  tab = finish_with(on_par)
+  tab = open_finished(on_par)
   tab.reload()
   expect tab.count(css(".house.open")) == 1 and tab.count(css(".band.playing")) == 0
   tab.click("Play the song")
@@ -154,7 +150,7 @@ test "a finished song waits to be played again after a reload" {
 }
 
 test "a challenge has the score, the muffled lyric and a link to the same tune" {
-  tab = finish_with(two_over)
+  tab = open_finished(two_over)
   tab.click("Challenge a friend")
   copied = tab.copied() else ""
   lines = copied.lines()
@@ -167,6 +163,6 @@ test "a half-typed word doesn't hide a lyric that another tab has finished" {
   waiting = open_tab("/?tune=1")
   waiting.type("Your word", "fear")
   expect waiting.count(css(".penciled, .wrong")) == 3
-  _ = finish_with(on_par)
+  _ = open_finished(on_par)
   expect waiting.count(css(".inked")) == 16
 }

@@ -4,6 +4,7 @@ import random
 import test_tabs { BrowserTab, css, open_tab }
 import ./audio/quiet { QuietSpeaker }
 import ./audio/speaker { Speaker }
+import ./page_helpers { hint, letters, result_in }
 
 with test_tabs, Speaker = QuietSpeaker {}
 
@@ -73,7 +74,7 @@ fn Model.expect_shown(self, tab: BrowserTab) {
   expect tab.count(css(".house.open")) == if @open_count() == 0 { 1 } else { 0 }
   if @open_count() == 0 {
     standing = if count == par { "right on par" } else { "{count - par} over par" }
-    expect tab.texts(css(".result strong"))[0].starts_with("{count} words, {standing}")
+    expect result_in(tab).starts_with("{count} words, {standing}")
   } else if count > 0 {
     expect tab.texts(css(".remark"))[0]
       == if reach == par {
@@ -88,7 +89,7 @@ fn Model.expect_shown(self, tab: BrowserTab) {
 fn Model.follow_hint(edit self, tab: BrowserTab) {
   tab.click(if tab.is_visible("Hint") { "Hint" } else { "Hear more" })
   while tab.is_enabled("Hear more") { tab.click("Hear more") }
-  spelling = tab.texts(css(".tile")).join("")
+  spelling = hint(tab)
   cursor = tab.name_of(css(".cell[aria-current]"))
   word = @choices.first_where(
     it => it.spelling == spelling and cursor.starts_with("Note {it.start + 1},")
@@ -102,7 +103,7 @@ test "the page agrees with a plain model, and its hints reach the best finish th
   (seed, length) =
     each((3, "jingle"), (4, "jingle"), (5, "single"), (20270108, "single"), (6, "epic"))
   tab = open_tab("/?tune={seed}&length={length}")
-  var model = Model(tab.texts(css(".letter")).join("")), rng = random.new(seed)
+  var model = Model(letters(tab)), rng = random.new(seed)
   for _ in 0..24 {
     note = rng.below(model.tune.size)
     if model.word_over(note) is some(word) and (model.open_count() == 0 or rng.below(2) == 0) {
@@ -134,7 +135,7 @@ test "the page agrees with a plain model, and its hints reach the best finish th
 test "par is in reach all the way, for a player who follows the hints from the start" {
   set_time_limit(240s)
   tab = open_tab(each("/?tune=7&length=jingle", "/?tune=8", "/?tune=99999999&length=epic"))
-  var model = Model(tab.texts(css(".letter")).join(""))
+  var model = Model(letters(tab))
   while model.open_count() > 0 {
     model.follow_hint(tab)
     model.expect_shown(tab)

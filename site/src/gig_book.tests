@@ -3,6 +3,7 @@ import test_tabs { BrowserTab, css, open_blank_tab, open_tab, wait }
 import time
 import ./audio/quiet { QuietSpeaker }
 import ./audio/speaker { Speaker }
+import ./page_helpers { jingle, read_book, sing }
 
 // The clock starts at noon UTC on 31 December 2026.
 with test_tabs, Speaker = QuietSpeaker {}, Clock = FakeClock { ms: 1_798_718_400_000 }
@@ -12,20 +13,11 @@ fn wait_until(moment: Str) {
 }
 
 // The page's clock counts a wait twice if it comes before any tab is open.
-fn open_at(moment: Str) -> BrowserTab {
+fn open_at_time(moment: Str) -> BrowserTab {
   tab = open_blank_tab()
   wait_until(moment)
   tab.visit("/")
   tab
-}
-
-fn sing(tab: BrowserTab, words: Str) { tab.paste("Your word", "{words} ") }
-
-fn read_book(tab: BrowserTab, selector: Str) -> List<Text> {
-  tab.click("Gig book")
-  texts = tab.texts(css(selector))
-  tab.click("Close")
-  texts
 }
 
 // The streak, and then the longest.
@@ -73,7 +65,7 @@ test "a streak runs over the new year, lasts a day more, and isn't mended by cat
 
 test "a finish counts only on its own day, and Bring it back isn't one" {
   set_time_limit(120s)
-  tab = open_at("2027-01-07T23:59:50Z")
+  tab = open_at_time("2027-01-07T23:59:50Z")
   sing(tab, "freckled carefree")
   expect marks(tab) == ["7 January 2027, begun"]
   wait(20s)
@@ -127,7 +119,7 @@ test "an older save's finished day is marked before it's opened, and is no strea
     `{"start":11,"spelling":"applauded"}`,
   ]
   entry = "\{\"words\":[{words.join(",")}],\"peeks\":2,\"has_seen_answer\":{seen}}"
-  tab = open_at(the_8th)
+  tab = open_at_time(the_8th)
   tab.store(:local, "progress", `{"single-20270107":` + entry + "}")
   tab.reload()
   expect marks(tab) == ["7 January 2027, {mark}"] and streaks(tab) == "0 days, 0 days"
@@ -174,13 +166,11 @@ test "the keyboard pages the calendar, crosses it, and opens a day with the focu
   }
 }
 
-const jingle = "/?tune=1&length=jingle"
-
 fn listed(tab: BrowserTab) -> List<Text> { read_book(tab, ".tune") }
 
 test "the list has the other tunes that were played, and the last to change comes first" {
-  tab = open_at(the_8th)
-  tab.visit(jingle)
+  tab = open_at_time(the_8th)
+  tab.visit(jingle(1))
   sing(tab, "gargled")
   tab.visit("/?tune=2")
   tab.visit("/?tune=20270108&length=jingle")
@@ -237,19 +227,19 @@ test "an empty book, and an empty list, each have a friendly line" {
   expect read_book(tab, ".nothing")[0].starts_with("No gigs yet!")
   sing(tab, "cabbage")
   expect read_book(tab, ".nothing")[0].starts_with("Try a new jingle") and listed(tab) == []
-  tab.visit(jingle)
+  tab.visit(jingle(1))
   sing(tab, "gargled")
   expect read_book(tab, ".nothing") == []
 }
 
 test "two tabs keep one book, which outlasts a spoiled entry and drops an edited best" {
   set_time_limit(120s)
-  first = open_at(the_8th)
+  first = open_at_time(the_8th)
   second = open_tab("/")
   sing(first, "fleabag ballerina deflated")
   second.click("Start over")
   sing(second, "if teabag ballerina deflated")
-  second.visit(jingle)
+  second.visit(jingle(1))
   sing(second, "gargled earwig")
   for tab in [first, second] {
     expect marks(tab) == ["8 January 2027, par"] and streaks(tab) == "1 day, 1 day"

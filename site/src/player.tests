@@ -1,5 +1,6 @@
 import test_tabs { css, open_tab, wait }
 import ./audio/quiet { QuietSpeaker }
+import ./page_helpers { letters }
 
 with test_tabs, Speaker = QuietSpeaker {}
 
@@ -50,7 +51,7 @@ test "each key sounds as it's typed, and then the whole word does" {
 test "a new tune plays by itself" {
   tab = open_tab("/?tune=1")
   tab.click("New jingle, 8 notes")
-  expect played() == [tab.texts(css(".letter")).join("")]
+  expect played() == [letters(tab)]
 }
 
 test "a muted page stays silent after a reload, but still shows the notes" {

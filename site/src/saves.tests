@@ -1,10 +1,10 @@
 import test_tabs { BrowserTab, css, open_blank_tab, open_tab }
 import ./audio/quiet { QuietSpeaker }
 import ./audio/speaker { Speaker }
+import ./page_helpers { jingle, on_par }
 
 with test_tabs, Speaker = QuietSpeaker {}
 
-const jingle = "/?tune=1&length=jingle"
 const few = `{"words":[{"start":0,"spelling":"few"}]}`
 const notice = "Your changes couldn't be saved on this device."
 
@@ -18,20 +18,20 @@ test "an entry that can't be read costs only its own tune, and its text is kept"
   tab = open_tab("/?tune=1")
   tab.type("Your word", "few ")
   tab.store(:local, "progress/jingle-1", damaged)
-  expect inked_at(tab, jingle) == ""
+  expect inked_at(tab, jingle(1)) == ""
   tab.type("Your word", "gargled ")
-  expect inked_at(tab, "/?tune=1") == "FEW" and inked_at(tab, jingle) == "GARGLED"
+  expect inked_at(tab, "/?tune=1") == "FEW" and inked_at(tab, jingle(1)) == "GARGLED"
   expect tab.stored(:local, "progress.unread/jingle-1") == damaged
 }
 
 test "an older save's other tunes outlast a damaged entry, and its own is played on from there" {
   tab = open_blank_tab()
   tab.store(:local, "progress", `{"jingle-1":{"words":[,"single-1":` + few + "}")
-  expect inked_at(tab, jingle) == ""
+  expect inked_at(tab, jingle(1)) == ""
   tab.type("Your word", "gargled ")
   expect inked_at(tab, "/?tune=1") == "FEW"
   tab.type("Your word", "glad ")
-  expect inked_at(tab, "/?tune=1") == "FEWGLAD" and inked_at(tab, jingle) == "GARGLED"
+  expect inked_at(tab, "/?tune=1") == "FEWGLAD" and inked_at(tab, jingle(1)) == "GARGLED"
 }
 
 test "a tab that has the older page can't overwrite what has been played since" {
@@ -44,7 +44,7 @@ test "a tab that has the older page can't overwrite what has been played since" 
 test "a tab that missed another's save adds to it" {
   tab = open_tab("/?tune=1")
   tab.store(:local, "progress/single-1", `{"peeks":2}`, is_heard: false)
-  tab.type("Your word", "lifeguard defrosted bacon bullfrog ")
+  tab.type("Your word", on_par)
   expect tab.texts(css(".result strong")) == ["4 words, right on par, with 2 hints."]
 }
 

@@ -1,20 +1,15 @@
 import test_tabs { BrowserTab, css, open_tab }
 import ./audio/quiet { QuietSpeaker }
 import ./audio/speaker { Speaker }
+import ./page_helpers { hint, jingle, result_in }
 
 with test_tabs, Speaker = QuietSpeaker {}
 
 const box = "British spelling"
 
-fn jingle(number: Int) -> Text { "/?tune={number}&length=jingle" }
-
-fn result_in(tab: BrowserTab) -> Text { tab.texts(css(".result strong"))[0] }
-
 fn lyric(tab: BrowserTab) -> Text { tab.texts(css(".karaoke"))[0] }
 
 fn answer(tab: BrowserTab) -> Text { tab.texts(css("details p"))[0] }
-
-fn hint(tab: BrowserTab) -> Text { tab.texts(css(".tile")).join("") }
 
 test "either spelling is accepted, and stays as it was typed" {
   tab = open_tab(jingle(279))

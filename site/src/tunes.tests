@@ -3,10 +3,9 @@ import random
 import test_tabs { BrowserTab, css, open_blank_tab, open_tab, wait }
 import ./audio/quiet { QuietSpeaker }
 import ./audio/speaker { Speaker }
+import ./page_helpers { letters, on_par }
 
 with test_tabs, Speaker = QuietSpeaker {}
-
-fn letters(tab: BrowserTab) -> Text { tab.texts(css(".letter")).join("") }
 
 test "an address that names no real tune opens today's" {
   tab = open_tab(each("/", "/?tune=20270301", "/?tune=x", "/?tune=-1", "/?tune=1&length=opera"))
@@ -174,7 +173,7 @@ test "a save whose counts are at their limit can still be played and finished" {
   tab.visit("/?tune=1")
   tab.click("Songbook")
   tab.click("Close")
-  tab.type("Your word", "lifeguard defrosted bacon bullfrog ")
+  tab.type("Your word", on_par)
   expect tab.texts(css(".result strong")) == ["4 words, right on par, with 4,294,967,295 hints."]
 }
 

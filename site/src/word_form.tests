@@ -3,10 +3,9 @@ import random
 import test_tabs { BrowserTab, css, open_tab }
 import ./audio/quiet { QuietSpeaker }
 import ./audio/speaker { Speaker }
+import ./page_helpers { hint, inked }
 
 with test_tabs, Speaker = QuietSpeaker {}
-
-fn inked(tab: BrowserTab) -> Text { tab.texts(css(".inked")).join(" ") }
 
 test "a word is penciled in as it's typed, and inked by Enter" {
   tab = open_tab("/?tune=1")
@@ -118,8 +117,6 @@ test "Erase takes the word at the cursor, which the arrows move" {
   tab.click("Erase")
   expect inked(tab) == "Gl A D"
 }
-
-fn hint(tab: BrowserTab) -> Text { tab.texts(css(".tile")).join("") }
 
 test "a hint gives a word's shape and then its letters, until the word is sung" {
   tab = open_tab("/?tune=1")
