@@ -1,6 +1,7 @@
 import test_tabs { BrowserTab, css, open_blank_tab, open_tab, wait }
 import ./audio/quiet { QuietSpeaker }
 import ./page_helpers { is_muted, letters, notes_left }
+import ./save_helpers { entry_with }
 
 with test_tabs, Speaker = QuietSpeaker {}
 
@@ -151,7 +152,7 @@ const repeats =
 // Another tune is in the gig book, and there's a notice that this one couldn't be saved.
 fn open_unfinished(opener: Str?, browser: Str) -> BrowserTab {
   tab = open_blank_tab(browser: browser)
-  tab.store(:local, "progress/single-1", `{"words":[{"start":0,"spelling":"few"}]}`)
+  tab.store(:local, "progress/single-1", entry_with(words: [("few", 0)]))
   tab.visit("/")
   tab.set_storage_full(true)
   tab.paste("Your word", "by do")

@@ -3,20 +3,14 @@ import test_tabs { BrowserTab, css, open_blank_tab, open_tab }
 import ./audio/quiet { QuietSpeaker }
 import ./audio/speaker { Speaker }
 import ./helpers { word, written }
-import ./page_helpers { best_line, on_par, one_over, result_in }
+import ./page_helpers { best_line, jingle, on_par, one_over, result_in }
 import ./progress { Progress }
 import ./puzzle { TuneId }
 import ./round { Round }
+import ./save_helpers { entry_with, finish_of, older_save_of, open_with_save }
 import ./songbook { Songbook }
 
 with test_tabs, Speaker = QuietSpeaker {}
-
-// What a save from before the gig book had for that lyric, with two hints.
-const older_save = """
-  \{"single-1":\{"words":[\{"start":0,"spelling":"few"},\{"start":2,"spelling":"glad"},
-  \{"start":5,"spelling":"defrosted"},\{"start":10,"spelling":"bacon"},
-  \{"start":13,"spelling":"bullfrog"}],"listens":\{"bacon":1},"peeks":1}}
-  """
 
 test "a best outlasts Start over and a reload, and only fewer words replace it" {
   tab = open_tab("/?tune=1")
@@ -72,26 +66,26 @@ test "Bring it back hands on the focus, and leaves nothing in the field" {
 }
 
 test "an older save's finished sheet is its best, with the hints and mark that it had" {
-  tab = open_blank_tab()
-  tab.store(:local, "progress", older_save)
-  tab.visit("/?tune=1")
+  entry = entry_with(
+    words: [("few", 0), ("glad", 2), ("defrosted", 5), ("bacon", 10), ("bullfrog", 13)],
+    more: `"listens":{"bacon":1},"peeks":1`,
+  )
+  tab = open_with_save("/?tune=1", "progress", older_save_of([("single-1", entry)]))
   for button in ["Show a lyric that makes par", "Start over", "Hint"] { tab.click(button) }
   expect best_line(tab) == "Your best: 5 words, 1 over par, with 2 hints."
 }
 
 test "a saved best is shown only if it's a covering, and a dropped one blocks no other" {
   (lyric, line) = each(
-    (`"lifeguard","defied","black","bullfrog"`, "Your best: 4 words, right on par."),
-    (`"lifeguard","defrosted"`, ""),
-    (`"fegaddefedbacbfg"`, ""),
-    (`"defrosted","lifeguard","bacon","bullfrog"`, ""),
-    (`"lifeguard","defrosted","bacon","bullfrog","rhythm"`, ""),
+    ("lifeguard defied black bullfrog", "Your best: 4 words, right on par."),
+    ("lifeguard defrosted", ""),
+    ("fegaddefedbacbfg", ""),
+    ("defrosted lifeguard bacon bullfrog", ""),
+    ("lifeguard defrosted bacon bullfrog rhythm", ""),
     ("", ""),
   )
-  tab = open_blank_tab()
-  best = `{"lyric":[` + lyric + `],"hint_count":0,"has_seen_answer":false,"par":1}`
-  tab.store(:local, "progress/single-1", `{"best":` + best + "}")
-  tab.visit("/?tune=1")
+  entry = entry_with(best: finish_of(lyric, more: `"par":1`))
+  tab = open_with_save("/?tune=1", "progress/single-1", entry)
   expect best_line(tab) == line
   tab.type("Your word", one_over)
   tab.click("Start over")
@@ -113,14 +107,7 @@ const jingle_key = "progress/jingle-279"
 
 // CORNFLOUR stands for a word that a later release adds.
 fn open_after_later_release(save: Str) -> BrowserTab {
-  tab = open_blank_tab()
-  tab.store(:local, jingle_key, save)
-  tab.visit("/?tune=279&length=jingle")
-  tab
-}
-
-fn save_with_best(lyric: Str) -> Text {
-  `{"best":{"lyric":[` + lyric + `],"hint_count":0,"has_seen_answer":false}}`
+  open_with_save(jingle(279), jingle_key, save)
 }
 
 // What Bring it back gives on that release, and what it says of the best.
@@ -135,7 +122,7 @@ fn best_on_later_release(tab: BrowserTab) -> Text {
 }
 
 test "a best with an unknown word isn't shown, blocks no other, and isn't lost" {
-  tab = open_after_later_release(save_with_best(`"cornflour","fleabag"`))
+  tab = open_after_later_release(entry_with(best: finish_of("cornflour fleabag")))
   expect best_line(tab) == ""
   tab.click("Hint")
   tab.type("Your word", "cliff sea bag ")
@@ -145,7 +132,7 @@ test "a best with an unknown word isn't shown, blocks no other, and isn't lost" 
 }
 
 test "a best with an unknown word can be beaten" {
-  tab = open_after_later_release(save_with_best(`"cornflour","of","sea","bag"`))
+  tab = open_after_later_release(entry_with(best: finish_of("cornflour of sea bag")))
   tab.type("Your word", "scruffy teabag ")
   tab.click("Start over")
   expect best_line(tab) == "Your best: 2 words, right on par."
@@ -153,8 +140,7 @@ test "a best with an unknown word can be beaten" {
 }
 
 test "a finished sheet with an unknown word isn't lost, when it's all that there is of a best" {
-  words = `{"start":0,"spelling":"cornflour"},{"start":2,"spelling":"fleabag"}`
-  tab = open_after_later_release(`{"words":[` + words + "]}")
+  tab = open_after_later_release(entry_with(words: [("cornflour", 0), ("fleabag", 2)]))
   tab.click("Hint")
   tab.type("Your word", "cliff ")
   expect best_on_later_release(tab) == "cornflour fleabag: 2 words, right on par."

@@ -4,6 +4,7 @@ import time
 import ./audio/quiet { QuietSpeaker }
 import ./audio/speaker { Speaker }
 import ./page_helpers { jingle, read_book, sing }
+import ./save_helpers { entry_with, older_save_of, open_with_save }
 
 // The clock starts at noon UTC on 31 December 2026.
 with test_tabs, Speaker = QuietSpeaker {}, Clock = FakeClock { ms: 1_798_718_400_000 }
@@ -113,14 +114,12 @@ const the_8th = "2027-01-08T12:00:00Z"
 
 test "an older save's finished day is marked before it's opened, and is no streak" {
   (seen, mark) = each((false, "par"), (true, "finished"))
-  words = [
-    `{"start":0,"spelling":"freckled"}`,
-    `{"start":5,"spelling":"carefree"}`,
-    `{"start":11,"spelling":"applauded"}`,
-  ]
-  entry = "\{\"words\":[{words.join(",")}],\"peeks\":2,\"has_seen_answer\":{seen}}"
+  entry = entry_with(
+    words: [("freckled", 0), ("carefree", 5), ("applauded", 11)],
+    more: "\"peeks\":2,\"has_seen_answer\":{seen}",
+  )
   tab = open_at_time(the_8th)
-  tab.store(:local, "progress", `{"single-20270107":` + entry + "}")
+  tab.store(:local, "progress", older_save_of([("single-20270107", entry)]))
   tab.reload()
   expect marks(tab) == ["7 January 2027, {mark}"] and streaks(tab) == "0 days, 0 days"
   for button in ["Gig book", "7 January 2027, {mark}", "Start over"] { tab.click(button) }
@@ -188,17 +187,15 @@ test "the list has the other tunes that were played, and the last to change come
 }
 
 test "older saves come last, and neither a hint nor a refused word moves a tune up" {
-  tab = open_blank_tab()
-  entries = [
-    `"single-1":{"words":[{"start":0,"spelling":"few"}]}`,
-    `"jingle-20270108":{"words":[{"start":0,"spelling":"barefaced"}],"peeks":1}`,
-    `"jingle-1":{"words":[{"start":0,"spelling":"gargled"}]}`,
-    `"single-2":{"words":[{"start":0,"spelling":"zzzb"}]}`,
-    `"single-3":{"peeks":1}`,
-    `"opera-1":{"words":[{"start":0,"spelling":"few"}]}`,
-  ]
-  tab.store(:local, "progress", "\{" + entries.join(",") + "}")
-  tab.visit("/?tune=2&length=epic")
+  save = older_save_of([
+    ("single-1", entry_with(words: [("few", 0)])),
+    ("jingle-20270108", entry_with(words: [("barefaced", 0)], more: `"peeks":1`)),
+    ("jingle-1", entry_with(words: [("gargled", 0)])),
+    ("single-2", entry_with(words: [("zzzb", 0)])),
+    ("single-3", `{"peeks":1}`),
+    ("opera-1", entry_with(words: [("few", 0)])),
+  ])
+  tab = open_with_save("/?tune=2&length=epic", "progress", save)
   sing(tab, "bacteria")
   tab.visit("/?tune=1")
   tab.click("Hint")
@@ -265,12 +262,9 @@ test "the gig book fits a phone, and the keyboard reaches the end of a long list
   set_time_limit(120s)
 
   // One of these words fits the first note of any tune.
-  words =
-    ["a", "by", "cry", "do", "he", "of", "go"].map(it => `{"start":0,"spelling":"` + it + `"}`)
-  entries = List.filled_by(40, it => "\"epic-{99_999_960 + it}\":\{\"words\":[{words.join(",")}]}")
-  tab = open_blank_tab()
-  tab.store(:local, "progress", "\{" + entries.join(",") + "}")
-  tab.visit("/")
+  entry = entry_with(words: "a by cry do he of go".words().list().map(it => (it, 0)))
+  entries = List.filled_by(40, it => ("epic-{99_999_960 + it}", copy entry))
+  tab = open_with_save("/", "progress", older_save_of(entries))
   tab.resize(390, 700)
   tab.click("Gig book")
   book = tab.bounding_box(css("dialog"))

@@ -2,10 +2,11 @@ import test_tabs { BrowserTab, css, open_blank_tab, open_tab }
 import ./audio/quiet { QuietSpeaker }
 import ./audio/speaker { Speaker }
 import ./page_helpers { jingle, on_par }
+import ./save_helpers { entry_with, older_save_of }
 
 with test_tabs, Speaker = QuietSpeaker {}
 
-const few = `{"words":[{"start":0,"spelling":"few"}]}`
+const few = entry_with(words: [("few", 0)])
 const notice = "Your changes couldn't be saved on this device."
 
 fn inked_at(tab: BrowserTab, address: Str) -> Text {
@@ -26,7 +27,7 @@ test "an entry that can't be read costs only its own tune, and its text is kept"
 
 test "an older save's other tunes outlast a damaged entry, and its own is played on from there" {
   tab = open_blank_tab()
-  tab.store(:local, "progress", `{"jingle-1":{"words":[,"single-1":` + few + "}")
+  tab.store(:local, "progress", older_save_of([("jingle-1", `{"words":[`), ("single-1", few)]))
   expect inked_at(tab, jingle(1)) == ""
   tab.type("Your word", "gargled ")
   expect inked_at(tab, "/?tune=1") == "FEW"
@@ -37,7 +38,7 @@ test "an older save's other tunes outlast a damaged entry, and its own is played
 test "a tab that has the older page can't overwrite what has been played since" {
   tab = open_tab("/?tune=1")
   tab.type("Your word", "lifeguard ")
-  tab.store(:local, "progress", `{"single-1":` + few + "}")
+  tab.store(:local, "progress", older_save_of([("single-1", few)]))
   expect inked_at(tab, "/?tune=1") == "LIFEGUARD"
 }
 
@@ -77,6 +78,6 @@ test "a word stays on the sheet when saving it finds that the older page has pla
 
 test "the sheet follows the older page, on a tune that only it has played" {
   tab = open_tab("/?tune=1")
-  tab.store(:local, "progress", `{"single-1":` + few + "}")
+  tab.store(:local, "progress", older_save_of([("single-1", few)]))
   expect tab.texts(css(".inked")) == ["F", "Ew"]
 }

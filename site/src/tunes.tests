@@ -4,6 +4,7 @@ import test_tabs { BrowserTab, css, open_blank_tab, open_tab, wait }
 import ./audio/quiet { QuietSpeaker }
 import ./audio/speaker { Speaker }
 import ./page_helpers { letters, on_par }
+import ./save_helpers { entry_with, older_save_of, open_with_save }
 
 with test_tabs, Speaker = QuietSpeaker {}
 
@@ -134,26 +135,15 @@ test "two tabs on one tune keep each other's words" {
 }
 
 test "a saved word that's unlisted or out of place is dropped" {
-  tab = open_blank_tab()
-  words = [
-    `{"start":0,"spelling":"fez"}`,
-    `{"start":2,"spelling":"gxad"}`,
-    `{"start":99,"spelling":"bacon"}`,
-  ]
-  tab.store(:local, "progress", `{"single-1":{"words":[` + words.join(",") + "]}}")
-  tab.visit("/?tune=1")
+  entry = entry_with(words: [("fez", 0), ("gxad", 2), ("bacon", 99)])
+  tab = open_with_save("/?tune=1", "progress", older_save_of([("single-1", entry)]))
   expect tab.texts(css(".inked")) == ["F", "Ez"]
 }
 
 test "a save from before answers were recorded still loads, unmarked" {
-  tab = open_blank_tab()
-  words = `[{"start":0,"spelling":"lifeguard"},{"start":5,"spelling":"defrosted"}]`
-  tab.store(
-    :local,
-    "progress",
-    `{"single-1":{"words":` + words + `,"listens":{"bacon":1},"peeks":1}}`,
-  )
-  tab.visit("/?tune=1")
+  entry =
+    entry_with(words: [("lifeguard", 0), ("defrosted", 5)], more: `"listens":{"bacon":1},"peeks":1`)
+  tab = open_with_save("/?tune=1", "progress", older_save_of([("single-1", entry)]))
   tab.type("Your word", "bacon bullfrog ")
   expect tab.texts(css(".result strong")) == ["4 words, right on par, with 2 hints."]
 }
@@ -168,9 +158,8 @@ test "a jingle and a single with the same number are saved apart" {
 }
 
 test "a save whose counts are at their limit can still be played and finished" {
-  tab = open_blank_tab()
-  tab.store(:local, "progress", `{"single-1":{"listens":{"lifeguard":0},"peeks":4294967295}}`)
-  tab.visit("/?tune=1")
+  entry = `{"listens":{"lifeguard":0},"peeks":4294967295}`
+  tab = open_with_save("/?tune=1", "progress", older_save_of([("single-1", entry)]))
   tab.click("Songbook")
   tab.click("Close")
   tab.type("Your word", on_par)
@@ -191,9 +180,7 @@ test "every control works after a damaged save" {
     `{"words":null}`,
     `{"words":[`,
   )
-  tab = open_blank_tab()
-  tab.store(:local, "progress", `{"single-1":` + progress + "}")
-  tab.visit("/?tune=1")
+  tab = open_with_save("/?tune=1", "progress", older_save_of([("single-1", progress)]))
   expect tab.texts(css(".tally dd")) == ["16", "0", "4"]
   tab.click("Songbook")
   tab.click("lifeguard")
