@@ -2,15 +2,10 @@
 // Times the gig book and typing in the built site, with three years of days and a thousand epics
 // saved, both in an older save and under each tune's own key.
 import assert from "node:assert/strict";
-import { close, read, send, type, until, visit } from "./support/chromium.mjs";
+import { close, press, read, send, type, until, visit } from "./support/chromium.mjs";
+import { dayNumber, wordFor } from "./support/tunes.mjs";
 
 const limitMs = { key: 150, page: 400 };
-
-function dayNumber(daysAgo) {
-  const day = new Date();
-  day.setDate(day.getDate() - daysAgo);
-  return day.getFullYear() * 10_000 + (day.getMonth() + 1) * 100 + day.getDate();
-}
 
 const days = Array.from({ length: 1096 }, (_, ago) => ["single", dayNumber(ago)]);
 const epics = Array.from({ length: 1000 }, (_, index) => ["epic", index + 1]);
@@ -18,8 +13,6 @@ const texts = (selector) =>
   read(`[...document.querySelectorAll("${selector}")].map((it) => it.textContent)`);
 
 // A word for each note is the longest lyric that a tune can have.
-const wordFor = { A: "a", B: "by", C: "cry", D: "do", E: "he", F: "of", G: "go" };
-
 async function lyricOf([length, seed]) {
   await read(`history.pushState(null, "", "/?tune=${seed}&length=${length}");
     dispatchEvent(new PopStateEvent("popstate"))`);
@@ -38,9 +31,6 @@ async function time(step) {
   await drawn();
   return performance.now() - began;
 }
-
-const press = (label) => read(`[...document.querySelectorAll("button")]
-  .find((it) => (it.ariaLabel ?? it.textContent) === "${label}").click()`);
 
 await visit("/?tune=0");
 await until(`document.querySelector("#word") !== null`);

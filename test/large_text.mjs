@@ -1,7 +1,8 @@
 #!/usr/bin/env node
 // Plays the built site on a phone's screen, with the browser's font size turned up.
 import assert from "node:assert/strict";
-import { close, read, send, type, until, visit } from "./support/chromium.mjs";
+import { close, press, read, send, type, until, visit } from "./support/chromium.mjs";
+import { dayNumber, wordFor } from "./support/tunes.mjs";
 
 // This runs in the page. Each control, icon and line of text has to be inside the screen, and inside
 // any button, tile or dialog that it's in. A note's letter grows past its button while it's sounding.
@@ -46,13 +47,6 @@ async function expectFit(screen, selector) {
   }
 }
 
-async function press(label) {
-  const control = `[...document.querySelectorAll("button, summary")]
-    .find((it) => (it.ariaLabel ?? it.textContent) === "${label}")`;
-  await until(`${control} !== undefined`);
-  await read(`${control}.click()`);
-}
-
 async function sing(words) {
   await until(`document.activeElement?.id === "word"`);
   await type(`${words} `);
@@ -73,17 +67,10 @@ await press("Gig book");
 await expectFit("the gig book", ".gig-book");
 
 // The rest have the longest of everything: a word, a streak, a month's name and a tune's title.
-const saves = { "progress/epic-99999999": ["a", "by", "cry", "do", "he", "of", "go"] };
-for (let ago = 0; ago < 1096; ago++) {
-  const day = new Date();
-  day.setDate(day.getDate() - ago);
-  const number = day.getFullYear() * 10_000 + (day.getMonth() + 1) * 100 + day.getDate();
-  saves[`progress/single-${number}`] = saves["progress/epic-99999999"];
-}
-for (const [key, spellings] of Object.entries(saves)) {
-  const words = spellings.map((spelling) => ({ start: 0, spelling }));
-  saves[key] = JSON.stringify({ words, was_finished_on_its_day: true });
-}
+const words = Object.values(wordFor).map((spelling) => ({ start: 0, spelling }));
+const entry = JSON.stringify({ words, was_finished_on_its_day: true });
+const saves = { "progress/epic-99999999": entry };
+for (let ago = 0; ago < 1096; ago++) saves[`progress/single-${dayNumber(ago)}`] = entry;
 await read(`void Object.assign(localStorage, ${JSON.stringify(saves)})`);
 
 await visit("/?tune=716&length=jingle");

@@ -63,9 +63,15 @@ export async function until(expression) {
   assert.fail(`this never came true: ${expression}`);
 }
 
+const control = (label) => `[...document.querySelectorAll("button, summary")]
+  .find((it) => (it.ariaLabel ?? it.textContent) === "${label}")`;
+
+// Presses a control from inside the page, so it needn't be in sight. There's no pointer.
+export const press = (label) => until(`((it) => { it?.click(); return it !== undefined })(${control(label)})`);
+
+// Clicks a control with the mouse.
 export async function click(label) {
-  const { x, y, width, height } = await until(`[...document.querySelectorAll("button")]
-    .find((it) => (it.ariaLabel ?? it.textContent) === "${label}")?.getBoundingClientRect().toJSON()`);
+  const { x, y, width, height } = await until(`${control(label)}?.getBoundingClientRect().toJSON()`);
   const mouse = { x: x + width / 2, y: y + height / 2, button: "left", clickCount: 1 };
   for (const type of ["mousePressed", "mouseReleased"]) {
     await send("Input.dispatchMouseEvent", { type, ...mouse });
