@@ -1,8 +1,10 @@
+// An "older save" has every tune under the one key "progress", and the "older page" is a tab that
+// still writes there.
 import test_tabs { BrowserTab, css, open_blank_tab, open_tab }
 import ./audio/quiet { QuietSpeaker }
 import ./audio/speaker { Speaker }
 import ./page_helpers { jingle, on_par }
-import ./save_helpers { entry_with, older_save_of }
+import ./save_helpers { entry_with, older_save_of, open_with_save }
 
 with test_tabs, Speaker = QuietSpeaker {}
 
@@ -80,4 +82,82 @@ test "the sheet follows the older page, on a tune that only it has played" {
   tab = open_tab("/?tune=1")
   tab.store(:local, "progress", older_save_of([("single-1", few)]))
   expect tab.texts(css(".inked")) == ["F", "Ew"]
+}
+
+test "words outlast a reload, and a visit to another tune" {
+  tab = open_tab("/?tune=1")
+  tab.type("Your word", "few glad ")
+  tab.click("Erase")
+  tab.reload()
+  expect tab.texts(css(".inked")) == ["F", "Ew"]
+  tab.click("New jingle, 8 notes")
+  tab.back()
+  expect tab.texts(css(".inked")) == ["F", "Ew"]
+}
+
+test "two tabs on one tune keep each other's words" {
+  first = open_tab("/?tune=1")
+  second = open_tab("/?tune=1")
+  second.type("Your word", "glad")
+  first.type("Your word", "few ")
+  second.press_in("Your word", "enter")
+  expect first.texts(css(".inked")) == ["F", "Ew", "Gl", "A", "D"]
+  expect second.texts(css(".inked")) == first.texts(css(".inked"))
+}
+
+test "a saved word that's unlisted or out of place is dropped" {
+  entry = entry_with(words: [("fez", 0), ("gxad", 2), ("bacon", 99)])
+  tab = open_with_save("/?tune=1", "progress", older_save_of([("single-1", entry)]))
+  expect tab.texts(css(".inked")) == ["F", "Ez"]
+}
+
+test "a save that says nothing of the answer loads with it unseen" {
+  entry =
+    entry_with(words: [("lifeguard", 0), ("defrosted", 5)], more: `"listens":{"bacon":1},"peeks":1`)
+  tab = open_with_save("/?tune=1", "progress", older_save_of([("single-1", entry)]))
+  tab.type("Your word", "bacon bullfrog ")
+  expect tab.texts(css(".result strong")) == ["4 words, right on par, with 2 hints."]
+}
+
+test "a jingle and a single with the same number are saved apart" {
+  tab = open_tab("/?tune=1")
+  tab.type("Your word", "few ")
+  tab.visit("/?tune=1&length=jingle")
+  tab.type("Your word", "go ")
+  tab.visit("/?tune=1")
+  expect tab.texts(css(".inked")) == ["F", "Ew"]
+}
+
+test "a save whose counts are at their limit can still be played and finished" {
+  entry = `{"listens":{"lifeguard":0},"peeks":4294967295}`
+  tab = open_with_save("/?tune=1", "progress", older_save_of([("single-1", entry)]))
+  tab.click("Songbook")
+  tab.click("Close")
+  tab.type("Your word", on_par)
+  expect tab.texts(css(".result strong")) == ["4 words, right on par, with 4,294,967,295 hints."]
+}
+
+test "every control works after a damaged save" {
+  set_time_limit(120s)
+  progress = each(
+    `{"listens":{"lifeguard":4294967295,"bullfrog":4294967295,"":1},"peeks":4294967295}`,
+    `{"listens":{"lifeguard":-1}}`,
+    `{"peeks":4294967296}`,
+    `{"words":[{"start":9223372036854775807,"spelling":"go"}]}`,
+    `{"words":[{"start":-9223372036854775808,"spelling":"go"}]}`,
+    `{"words":[{"start":9007199254740991,"spelling":"go"}]}`,
+    `{"words":[{"start":-9007199254740991,"spelling":"go"}]}`,
+    `{"words":[{"start":0,"spelling":""},{"start":0,"spelling":"fé"}]}`,
+    `{"words":null}`,
+    `{"words":[`,
+  )
+  tab = open_with_save("/?tune=1", "progress", older_save_of([("single-1", progress)]))
+  expect tab.texts(css(".tally dd")) == ["16", "0", "4"]
+  tab.click("Songbook")
+  tab.click("lifeguard")
+  tab.click("Hint")
+  tab.type("Your word", "defrosted bacon bullfrog ")
+  tab.reload()
+  expect tab.texts(css(".karaoke")) == ["LIFEGUARD DEFROSTED BACON BULLFROG"]
+  expect tab.has_text(css(".result"), "4 words, right on par, with")
 }
