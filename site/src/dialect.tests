@@ -4,7 +4,7 @@ import ./songbook { Songbook }
 fn listed_spellings() -> Set<Text> { Set.of(Songbook.built_in().words.map(word => word.spelling)) }
 
 // The start of a word in each spelling, and its endings.
-const asked_for = [
+const common_pairs = [
   ("behavior", "behaviour", ",s"),
   ("cancel", "cancell", "ed,ing"),
   ("catalog", "catalogue", ",s"),
@@ -35,9 +35,9 @@ const asked_for = [
   ("yogurt", "yoghurt", ",s"),
 ]
 
-test "each word that the owner asked for is paired, with all of its endings" {
+test "each common word with two spellings is paired, with all of its endings" {
   known = pairs()
-  for (american, british, endings) in asked_for {
+  for (american, british, endings) in common_pairs {
     for ending in endings.split(',') {
       expect known.has(Pair { american: "{american}{ending}", british: "{british}{ending}" })
     }

@@ -50,12 +50,6 @@ test "each listen at the door, and each look in the songbook, counts as a hint" 
   expect tab.texts(css(".result strong")) == ["4 words, right on par, with 3 hints."]
 }
 
-test "WELFARE and SHOULD can be sung" {
-  tab = open_tab("/?tune=79&length=jingle")
-  tab.type("Your word", "A RED WELFARE SHOULD ")
-  expect result_in(tab) == "4 words, 2 over par."
-}
-
 test "reading the answer stays in that tune's result and its challenge" {
   tab = open_tab("/?tune=1")
   tab.click("Hint")

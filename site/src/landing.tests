@@ -42,7 +42,7 @@ fn Model.moved_by(self, arrangement: [Placed]) -> List<Word> {
   moved
 }
 
-// The lowest is the best. The ticket gives the first two items, and README.md the rest.
+// The lowest is the best. The items follow "Where a word goes", in README.md.
 fn Model.rank(self, arrangement: [Placed]) -> (Bool, Int, List<Int>, List<Int>) {
   var lengths = List.filled(@tune.size, 0)
   for it in arrangement {

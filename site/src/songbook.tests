@@ -1,6 +1,10 @@
 import codec
 import sha256
+import test_tabs { css, open_tab }
+import ./audio/quiet { QuietSpeaker }
+import ./audio/speaker { Speaker }
 import ./helpers { word, words_in, written }
+import ./page_helpers { jingle }
 import ./words { Note }
 
 test "the songbook has over 12,000 different words, all in plain lower case" {
@@ -19,16 +23,12 @@ test "it has words with their endings, and doesn't invent a past tense" {
   expect not listed.has(word("feeded"))
 }
 
-// Saved sheets need the words, and saved hints need their order.
-test "the 15,721 words from before British spelling are still listed first, in their order" {
-  expect codec.hex(sha256.sha256(written(all_words()[..15_721])))[..16] == "dc4873f679c6a119"
-}
-
-test "the 15,835 words from before CHILD are still listed first, in their order" {
+// Saved sheets need the words, and saved hints need their order. So new words go after these.
+test "the first 15,835 words keep their places in the list" {
   expect codec.hex(sha256.sha256(written(all_words()[..15_835])))[..16] == "ffb9df4bdec8d93e"
 }
 
-test "it has the everyday words that were once refused" {
+test "it has everyday words, and not just silly ones" {
   listed = all_words()
   everyday = """
     should aced cede fazed threaded welfare warfare affordable credible geared surfaced endings
@@ -78,4 +78,25 @@ test "no word is given the regular endings unless they suit it" {
       expect checked_by_hand.words().list().has(spelling)
     }
   }
+}
+
+test "the page accepts everyday words, even a British one with the box clear"
+    with test_tabs, Speaker = QuietSpeaker {} {
+  (number, words, result) = each(
+    (72, "CHILD OF BAMBOOZLED ", "3 words, 1 over par."),
+    (341, "CAKE CEDED ", "2 words, right on par."),
+    (1, "GAS PLOUGHED EARWIG ", "3 words, 1 over par."),
+    (79, "A RED WELFARE SHOULD ", "4 words, 2 over par."),
+  )
+  tab = open_tab(jingle(number))
+  tab.type("Your word", words)
+  expect tab.texts(css(".result strong")) == [result]
+}
+
+test "the page refuses a made-up British spelling, even with the box ticked"
+    with test_tabs, Speaker = QuietSpeaker {} {
+  tab = open_tab(jingle(79))
+  tab.click("British spelling")
+  tab.type("Your word", "DOCTOUR ")
+  expect tab.texts(css(".remark")) == ["DOCTOUR isn’t in the band’s songbook."]
 }

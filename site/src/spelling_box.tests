@@ -26,17 +26,6 @@ test "either spelling is accepted, and stays as it was typed" {
   expect lyric(tab) == "COLOURFUL FLEABAG"
 }
 
-test "CHILD, CEDED and PLOUGHED are accepted, with the box clear" {
-  (number, words, result) = each(
-    (72, "CHILD OF BAMBOOZLED ", "3 words, 1 over par."),
-    (341, "CAKE CEDED ", "2 words, right on par."),
-    (1, "GAS PLOUGHED EARWIG ", "3 words, 1 over par."),
-  )
-  tab = open_tab(jingle(number))
-  tab.type("Your word", words)
-  expect tab.texts(css(".result strong")) == [result]
-}
-
 fn songbook_words(tab: BrowserTab, shelf: Str) -> List<Text> {
   index = tab.texts(css("dialog h3")).find(shelf) else panic("the songbook has that shelf")
   tab.texts(css("dialog section:nth-of-type({index + 1}) .small"))
@@ -106,13 +95,6 @@ test "the band keeps LASAGNA where the tune needs its last A" {
   tab.type("Your word", "lasagna bag go ")
   tab.click("Show a lyric that makes par")
   expect answer(tab) == "LASAGNA BAGGY"
-}
-
-test "DOCTOUR isn't a word" {
-  tab = open_tab(jingle(79))
-  tab.click(box)
-  tab.type("Your word", "DOCTOUR ")
-  expect tab.texts(css(".remark")) == ["DOCTOUR isn’t in the band’s songbook."]
 }
 
 test "the box changes nothing that's saved for the tune, nor what's in the field" {
