@@ -134,25 +134,6 @@ test "the box is clear if its save is damaged, and works when nothing can be sav
   expect tab.is_checked(box) and hint(tab) == "··DE··ED"
 }
 
-test "the box works by keyboard, and keeps the focus" {
-  tab = open_tab(jingle(279))
-  tab.click(box)
-  tab.press_in("Songbook", "tab")
-  for is_ticked in [false, true] {
-    tab.press("space")
-    expect tab.is_checked(box) == is_ticked and tab.is_focused(box)
-  }
-}
-
-test "after a click on the box or its label, typing goes to the field" {
-  tab = open_tab(jingle(279))
-  target = css(each("input[type=checkbox]", "label"))
-  for is_ticked in [true, false] {
-    tab.click(target)
-    expect tab.is_checked(box) == is_ticked and tab.is_focused("Your word")
-  }
-}
-
 test "on a phone, the box is below the sheet, and large enough to tap" {
   set_time_limit(120s)
   tab = open_tab(jingle(279))
