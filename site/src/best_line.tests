@@ -3,7 +3,7 @@ import test_tabs { BrowserTab, css, open_blank_tab, open_tab }
 import ./audio/quiet { QuietSpeaker }
 import ./audio/speaker { Speaker }
 import ./helpers { word, written }
-import ./page_helpers { best_line, jingle, on_par, one_over, result_in }
+import ./page_helpers { best_line, jingle, on_par, one_over, read_book, result_in }
 import ./progress { Progress }
 import ./puzzle { TuneId }
 import ./round { Round }
@@ -144,4 +144,28 @@ test "a finished sheet with an unknown word isn't lost, when it's all that there
   tab.click("Hint")
   tab.type("Your word", "cliff ")
   expect best_on_later_release(tab) == "cornflour fleabag: 2 words, right on par."
+}
+
+test "a runner-up is the best where the top one can't be shown, and bringing it back keeps both" {
+  bests = """
+    "best":\{"lyric":["cornflour","fleabag"],"hint_count":0,"has_seen_answer":false},
+    "runners_up":[\{"lyric":["cliff","sea","bag"],"hint_count":1,"has_seen_answer":false}]
+    """.replace("\n", "")
+  tab = open_after_later_release(entry_with(more: bests))
+  expect best_line(tab) == "Your best: 3 words, 1 over par, with 1 hint."
+  expect read_book(tab, ".tune") == ["Jingle no. 279 3 words, 1 over par, with 1 hint."]
+  tab.click("Bring it back")
+  expect tab.texts(css(".karaoke")) == ["CLIFF SEA BAG"]
+  expect tab.stored(:local, jingle_key) is some(saved) and saved.contains("," + bests + ",")
+}
+
+test "Bring it back replaces an unfinished attempt, in the save too" {
+  tab = open_tab("/?tune=1")
+  tab.type("Your word", one_over)
+  tab.click("Start over")
+  tab.type("Your word", "lifeguard defrosted bacon ")
+  tab.click("Bring it back")
+  tab.reload()
+  expect tab.texts(css(".karaoke")) == ["FEW GLAD DEFROSTED BACON BULLFROG"]
+  expect result_in(tab) == "5 words, 1 over par."
 }

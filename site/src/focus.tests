@@ -138,3 +138,26 @@ test "after a click on the box or its label, typing goes to the field" {
     expect tab.is_checked(box) == is_ticked and tab.is_focused("Your word")
   }
 }
+
+test "after a key on Today the focus stays, and after one on Play it goes to the field" {
+  tab = open_tab("/")
+  tab.press_in("Today", "enter")
+  expect tab.is_focused("Today")
+  tab.visit("/?tune=1")
+  tab.press_in("Play the tune", "enter")
+  expect tab.is_focused("Your word")
+}
+
+test "on a touch screen, the field waits to be tapped" {
+  tab = open_blank_tab()
+  tab.add_touch_screen()
+  tab.visit("/?tune=1")
+  expect not tab.is_focused("Your word")
+  for button in ["Mute", "Gig book", "Close", "Hint", box] {
+    tab.tap(button)
+    expect not tab.is_focused("Your word")
+  }
+
+  tab.tap("Your word")
+  expect tab.is_focused("Your word")
+}

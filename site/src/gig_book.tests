@@ -3,8 +3,8 @@ import test_tabs { BrowserTab, css, open_blank_tab, open_tab, wait }
 import time
 import ./audio/quiet { QuietSpeaker }
 import ./audio/speaker { Speaker }
-import ./page_helpers { jingle, read_book, sing }
-import ./save_helpers { entry_with, older_save_of, open_with_save }
+import ./page_helpers { best_line, jingle, read_book, sing }
+import ./save_helpers { entry_with, finish_of, older_save_of, open_with_save }
 
 // The clock starts at noon UTC on 31 December 2026.
 with test_tabs, Speaker = QuietSpeaker {}, Clock = FakeClock { ms: 1_798_718_400_000 }
@@ -275,4 +275,12 @@ test "the gig book fits a phone, and the keyboard reaches the end of a long list
   expect tab.is_focused("Epic no. 99999999 31 notes left")
   tab.press("enter")
   expect tab.texts(css("h2")) == ["Epic no. 99999999"]
+}
+
+test "an entry that's been edited down to its runners-up has a best, but no row in the list" {
+  entry = entry_with(more: "\"runners_up\":[{finish_of("cliff sea bag")}]")
+  tab = open_with_save(jingle(279), "progress/jingle-279", entry)
+  expect best_line(tab) == "Your best: 3 words, 1 over par." and listed(tab) == []
+  tab.click("Bring it back")
+  expect listed(tab) == ["Jingle no. 279 3 words, 1 over par."]
 }

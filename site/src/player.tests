@@ -1,6 +1,6 @@
 import test_tabs { css, open_tab, wait }
 import ./audio/quiet { QuietSpeaker }
-import ./page_helpers { letters }
+import ./page_helpers { is_muted, letters }
 
 with test_tabs, Speaker = QuietSpeaker {}
 
@@ -74,4 +74,15 @@ test "a word sounds its own notes wherever it goes, and then thumps in the tune"
   tab.type("Your word", "bacon ")
   tab.click("Play the tune")
   expect played()[5..] == ["BAC··", "FEGADDEFEDBAC··BFG"]
+}
+
+test "Mute in another tab stops the tune" {
+  (first, second) = (open_tab("/?tune=1"), open_tab("/?tune=1"))
+  first.click("Play the tune")
+  wait(1s)
+  expect first.is_visible("Stop") and not is_muted(first)
+  hushes = Speaker.hush.calls.size
+  second.click("Mute")
+  expect first.is_visible("Play the tune") and first.count(css(".sounding")) == 0
+  expect is_muted(first) and Speaker.hush.calls.size == hushes + 2
 }

@@ -1,9 +1,9 @@
 // An "older save" has every tune under the one key "progress", and the "older page" is a tab that
 // still writes there.
-import test_tabs { BrowserTab, css, open_blank_tab, open_tab }
+import test_tabs { BrowserTab, css, open_blank_tab, open_tab, wait }
 import ./audio/quiet { QuietSpeaker }
 import ./audio/speaker { Speaker }
-import ./page_helpers { jingle, on_par }
+import ./page_helpers { best_line, inked, jingle, notes_left, on_par, result_in }
 import ./save_helpers { entry_with, older_save_of, open_with_save }
 
 with test_tabs, Speaker = QuietSpeaker {}
@@ -160,4 +160,31 @@ test "every control works after a damaged save" {
   tab.reload()
   expect tab.texts(css(".karaoke")) == ["LIFEGUARD DEFROSTED BACON BULLFROG"]
   expect tab.has_text(css(".result"), "4 words, right on par, with")
+}
+
+fn saved_spellings(tab: BrowserTab, key: Str) -> List<Text> {
+  json.decode<Progress>(tab.stored(:local, key) else "").words.map(word => word.spelling)
+}
+
+test "an unknown word stays in the save through a hint, and goes when the words change" {
+  key = "progress/jingle-279"
+  tab = open_with_save(jingle(279), key, entry_with(words: [("cornflour", 0), ("bag", 5)]))
+  expect inked(tab) == "B A G" and notes_left(tab) == "5"
+  tab.click("Hint")
+  expect saved_spellings(tab, key) == ["cornflour", "bag"]
+  tab.type("Your word", "cliff ")
+  expect notes_left(tab) == "2" and saved_spellings(tab, key) == ["cliff", "bag"]
+}
+
+test "the notice of full storage isn't repeated for a finish, which a reload loses" {
+  tab = open_tab("/?tune=1")
+  tab.set_storage_full(true)
+  tab.type("Your word", "lifeguard ")
+  expect tab.count(css(".toast"), showing: notice) == 1
+  tab.click(css(".toast button"))
+  wait(1s)
+  tab.type("Your word", "defrosted bacon bullfrog ")
+  expect result_in(tab) == "4 words, right on par." and tab.count(css(".toast")) == 0
+  tab.reload()
+  expect notes_left(tab) == "16" and best_line(tab) == ""
 }
