@@ -10,7 +10,8 @@ import ./scene/band { Band }
 import ./scene/house { House }
 import ./spelling_box { SpellingBox }
 import ./staff { Staff }
-import ./tunes { TunePicker }
+import ./tune_picker { TunePicker }
+import ./tunes
 import ./word_form { WordForm }
 import ./words { note_of }
 

@@ -13,7 +13,7 @@ import ./puzzle { TuneId }
 import ./round { Round }
 import ./saves { saved_tunes }
 import ./songbook { Songbook }
-import ./spelling_box
+import ./spelling_choice
 import ./tunes
 import ./words { Word }
 
@@ -31,7 +31,7 @@ pub live style = Style.for_seed(@id.seed)
 pub live sheet = @round.sheet
 pub live lyric = @round.lyric()
 pub live best = @round.best(@saved)
-pub live answer = @round.answer(spelling_box.dialect)
+pub live answer = @round.answer(spelling_choice.dialect)
 
 // What's in the field, and why it was last refused.
 pub var typed = ""
@@ -186,7 +186,7 @@ pub live has_more_to_hear = @hint?.contains("·") else true
 fn overheard() -> Text? {
   word = try @hinted_word
   listens = try @saved.listens.get(word.spelling)
-  muffled(spelling_box.dialect.respelled(@book.words, word), made_out: Int(listens) - 1)
+  muffled(spelling_choice.dialect.respelled(@book.words, word), made_out: Int(listens) - 1)
 }
 
 pub fn listen_at_door() {

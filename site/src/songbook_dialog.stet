@@ -2,13 +2,13 @@
 import widgets/dialog
 import ./game
 import ./hints { Shelf, shelves_at }
-import ./spelling_box
+import ./spelling_choice
 import ./words { Word, spell_out }
 
 const words_shown_at_first = 30
 
 pub view SongbookDialog(on.close) {
-  live shelves = shelves_at(game.book.words, spelling_box.dialect, game.sheet, game.sheet.cursor)
+  live shelves = shelves_at(game.book.words, spelling_choice.dialect, game.sheet, game.sheet.cursor)
 
   <dialog.Dialog class="songbook" aria-label="Songbook" on.close={on.close()}>
     <header>

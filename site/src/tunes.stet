@@ -19,7 +19,7 @@ fn in_address() -> TuneId {
 
 pub var current = in_address()
 pub var today = local_date()
-live is_todays = @current == tune_of_day(@today)
+pub live is_todays = @current == tune_of_day(@today)
 pub live title = if @is_todays { "Today’s tune" } else { tune_names.title(@current) }
 
 task follow_address {
@@ -46,36 +46,11 @@ pub fn open(id: TuneId) {
   router.push(tune_names.address(id))
 }
 
-fn open_today() {
+pub fn open_today() {
   check_calendar()
   open(tune_of_day(@today))
 }
 
 pub fn open_new(length: Length) {
   open(TuneId { length, seed: 1 + Random.below(random_seed_count) })
-}
-
-pub view TunePicker(on.today: PointerEvent) {
-  <nav class="picker" aria-label="Tunes">
-    <button
-      type="button"
-      aria-pressed={@is_todays}
-      on.click={
-        open_today()
-        on.today(event)
-      }
-    >
-      "Today"
-    </button>
-    for length in Length.all {
-      <button
-        type="button"
-        aria-label="New {length.name}, {length.note_count} notes"
-        on.click={open_new(length)}
-      >
-        "New {length.name}"
-        <small>"{length.note_count} notes"</small>
-      </button>
-    }
-  </nav>
 }
