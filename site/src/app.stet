@@ -3,6 +3,7 @@ import widgets/toasts { ToastList }
 import ./audio/speaker { BrowserSpeaker, Speaker }
 import ./best_line { BestLine }
 import ./finale { Finale }
+import ./focus
 import ./game
 import ./gig_book { GigBookButton }
 import ./player
@@ -22,7 +23,7 @@ view Page() {
     <header class="masthead">
       <h1>"Seven Letters Get Upstairs"</h1>
       <GigBookButton/>
-      <TunePicker on.today={word_form.focus_after_click(value)}/>
+      <TunePicker/>
     </header>
     <main>
       <p class="premise">
@@ -51,7 +52,7 @@ view Page() {
           sounding={player.sounding_note}
           on.pick={
             game.pick_note(value)
-            word_form.focus()
+            focus.to_field()
           }
         />
         if game.lyric is some(lyric) {
@@ -61,7 +62,7 @@ view Page() {
         }
         <BestLine/>
       </section>
-      <SpellingBox on.pointer_change={word_form.focus()}/>
+      <SpellingBox/>
     </main>
     <ToastList/>
   </div>
@@ -88,7 +89,7 @@ view Transport() {
       class="play"
       on.click={
         if player.playing == :tune { player.stop() } else { game.play_tune() }
-        word_form.focus()
+        focus.to_field()
       }
     >
       if player.playing == :tune {
@@ -105,7 +106,7 @@ view Transport() {
       aria-pressed={player.is_muted}
       on.click={
         player.toggle_sound()
-        word_form.focus_after_click(event)
+        focus.to_field_if_clicked(event)
       }
     >
       <Icon name={if player.is_muted { icons.volume_x } else { icons.volume_2 }}/>

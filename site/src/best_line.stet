@@ -1,5 +1,6 @@
 // Tells the player their best on this tune, whenever the sheet has something else.
 import icons { Icon }
+import ./focus
 import ./game
 
 pub view BestLine() {
@@ -11,7 +12,7 @@ pub view BestLine() {
         class="small"
         on.click={
           game.bring_back_best()
-          Window.focus("finale")
+          focus.to_finale()
         }
       >
         <Icon name={icons.history}/>"Bring it back"

@@ -2,33 +2,21 @@
 import icons { Icon }
 import widgets/dialog
 import ./calendar { Calendar }
+import ./focus
 import ./game
 import ./gigs { other_tunes }
 import ./puzzle { TuneId }
 import ./streaks { Streaks }
 import ./tune_names
 import ./tunes
-import ./word_form
 
 pub view GigBookButton() {
   var is_open = false
 
-  // A dialog hands the focus back to its button as it goes, so both of these wait for that.
-  action close() {
-    skip if running
-
+  fn close(picked: TuneId?) {
     @is_open = false
-    await next_draw()
-    word_form.focus()
-  }
-
-  action open_tune(id: TuneId) {
-    skip if running
-
-    @is_open = false
-    tunes.open(id)
-    await next_draw()
-    if game.lyric is none { word_form.focus() } else { Window.focus("finale") }
+    if picked is some(id) { tunes.open(id) }
+    focus.after_dialog(has_picked_tune: picked is not none)
   }
 
   <button
@@ -42,7 +30,7 @@ pub view GigBookButton() {
     <Icon name={icons.calendar_days}/>"Gig book"
   </button>
   if @is_open {
-    <GigBook on.pick={open_tune(value)} on.close={close()}/>
+    <GigBook on.pick={close(value)} on.close={close(none)}/>
   }
 }
 

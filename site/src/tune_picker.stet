@@ -1,15 +1,16 @@
 // The buttons that open today's tune, or a new one.
+import ./focus
 import ./puzzle { Length }
 import ./tunes
 
-pub view TunePicker(on.today: PointerEvent) {
+pub view TunePicker() {
   <nav class="picker" aria-label="Tunes">
     <button
       type="button"
       aria-pressed={tunes.is_todays}
       on.click={
         tunes.open_today()
-        on.today(event)
+        focus.to_field_if_clicked(event)
       }
     >
       "Today"

@@ -1,20 +1,10 @@
 // The field where the player types, and the line that says how it's going.
 import browser
 import icons { Icon }
+import ./focus
 import ./game
 import ./songbook_dialog { SongbookDialog }
 import ./words { Note }
-
-// A phone's keyboard would cover the tune, so there the field waits to be tapped.
-pub fn focus() {
-  if game.lyric is none and not Window.matches_media("(pointer: coarse)") { Window.focus("word") }
-}
-
-// After a click, the next word would be lost, and its space would press the button again. Someone
-// who pressed it by keyboard stays where they are.
-pub fn focus_after_click(event: PointerEvent) {
-  if event.click_count > 0 { focus() }
-}
 
 // In an empty field, the editing keys work on the sheet.
 fn press(event: KeyEvent) {
@@ -30,22 +20,12 @@ fn press(event: KeyEvent) {
 pub view WordForm() {
   var is_songbook_open = false
 
-  action close_songbook() {
-    skip if running
-
-    @is_songbook_open = false
-
-    // A dialog hands the focus back to its button as it goes.
-    await next_draw()
-    focus()
-  }
-
   <form
     on.submit={
       game.submit()
-      focus()
+      focus.to_field()
     }
-    on.mount={focus()}
+    on.mount={focus.to_field()}
   >
     <input
       id="word"
@@ -69,7 +49,7 @@ pub view WordForm() {
         disabled={not game.has_more_to_hear}
         on.click={
           game.listen_at_door()
-          focus()
+          focus.to_field()
         }
       >
         <Icon name={icons.ear}/>
@@ -89,7 +69,7 @@ pub view WordForm() {
         disabled={game.erasable is none}
         on.click={
           game.erase()
-          focus()
+          focus.to_field()
         }
       >
         <Icon name={icons.eraser}/>"Erase"
@@ -100,7 +80,14 @@ pub view WordForm() {
     {game.complaint else game.outlook else advice()}
   </p>
   if game.hint is some(heard) { <Hint heard={heard}/> }
-  if @is_songbook_open { <SongbookDialog on.close={close_songbook()}/> }
+  if @is_songbook_open {
+    <SongbookDialog
+      on.close={
+        @is_songbook_open = false
+        focus.after_dialog()
+      }
+    />
+  }
 }
 
 fn advice() -> Text {
