@@ -1,6 +1,5 @@
 // The words that Americans and the British spell differently.
-import ./entry { look_up }
-import ./words { Word }
+import ./words { Word, look_up }
 
 // Each form is written out, as in "flavors/flavours", since no rule says that DOCTOR has no pair.
 const written_pairs: Str = embed "vocabulary/pairs.txt"

@@ -1,8 +1,7 @@
 // A finished lyric, with the help that the player had had by then.
 import json { Json }
 import ./covering { is_covering }
-import ./entry { look_up }
-import ./words { Note, Word }
+import ./words { Note, Word, look_up }
 
 pub type HintCount = Int where 0 <= it
 

@@ -1,8 +1,8 @@
 // What the page shows and says about a word while it's being typed.
-import ./entry { Refusal, look_up }
+import ./entry { Refusal }
 import ./landing { Landing }
 import ./sheet { Sheet }
-import ./words { Word, gets_upstairs, spell_out }
+import ./words { Word, gets_upstairs, look_up, spell_out }
 
 // Where a half-typed word would go, how many of its first notes are right there, and which words
 // would move for it.

@@ -2,10 +2,9 @@
 import json { Json }
 import ./bests { are_unusable, first_usable, is_best_of, is_no_worse_than, with_stand_in }
 import ./covering { is_covering }
-import ./entry { look_up }
 import ./finish { Finish, SavedFinish }
 import ./sheet { Sheet }
-import ./words { Note, Word }
+import ./words { Note, Word, look_up }
 
 pub data SavedWord { start: Int, spelling: Text }
 SavedWord is Json

@@ -58,6 +58,15 @@ pub fn Word.of(spelling: Str) -> Word? {
   Word { spelling, notes }
 }
 
+pub fn look_up(listed: [Word], spelling: Str) -> Word? {
+  claim if result is some(word) { listed.has(word) and word.spelling == spelling }
+  claim every word in listed {
+    if word.spelling == spelling { result == word }
+  }
+
+  listed.first_where(word => word.spelling == spelling)
+}
+
 // Names some notes as the page shows them, such as "D A G".
 pub fn spell_out(notes: [Note]) -> Text { notes.map(note => note.label).join(" ") }
 
