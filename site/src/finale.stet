@@ -6,7 +6,7 @@ import ./audio/arrangement { arrange }
 import ./audio/speaker
 import ./audio/wav
 import ./game
-import ./hints { muffled }
+import ./muffling { muffled }
 import ./player
 import ./tune_names
 import ./tunes

@@ -4,8 +4,8 @@ import ./audio/arrangement { Style, arrange }
 import ./audio/door
 import ./deeds { Deed }
 import ./gigs { Standing }
-import ./hints { muffled }
 import ./melody { tones_for }
+import ./muffling { muffled }
 import ./player
 import ./preview { Preview, explain, forecast }
 import ./progress { Progress, saved_words }

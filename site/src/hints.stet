@@ -1,8 +1,7 @@
 // Help for a player who's stuck, worked out from the best way to fill each gap on the sheet.
-import ./covering { fewest_words, first_note, fits, heard, is_covering }
-import ./dialect { Dialect }
+import ./covering { fewest_words, first_note, heard, is_covering }
 import ./sheet { Sheet, has_word, sounds_between }
-import ./words { Word, gets_upstairs, note_of_char }
+import ./words { Word }
 
 // A run of notes that have no word, and the fewest words that would cover it.
 pub data Gap { start: Int, end: Int, best: List<Word> }
@@ -129,83 +128,4 @@ proof fn keeps_places(lyric: [Word], more: [Word]) {
     (lyric + more)[index] == lyric[index]
       and first_note(lyric + more, index) == first_note(lyric, index)
   }
-}
-
-// A word as it's heard through the door, such as "D·AG··". Its first few thumps may be made out.
-pub fn muffled(word: Word, made_out: Int = 0) -> Text {
-  claim utf8_chars(result) == as_heard(utf8_chars(word.spelling), made_out)
-
-  var shown = "", thumps = 0
-  spec var done: List<Int> = []
-  for letter in word.spelling.chars {
-    invariant done + utf8_chars(_rest) == utf8_chars(word.spelling)
-    invariant utf8_chars(shown) == as_heard(done, made_out)
-    invariant thumps == done.count(it => not gets_upstairs(it))
-
-    spec done = done + [Int(letter)]
-    is_thump = note_of_char(letter) is none
-    if is_thump { thumps += 1 }
-    shown.push_char(if is_thump and thumps > made_out { '·' } else { letter.upper_ascii() })
-  }
-
-  shown
-}
-
-// A letter shows in capitals if it's a note or one of the first thumps, and otherwise as a dot.
-spec fn as_heard(letters: [Int], made_out: Int) -> [Int] {
-  last = letters.last() else return []
-  is_clear = gets_upstairs(last) or letters.count(letter => not gets_upstairs(letter)) <= made_out
-  capital = if 'a' <= last <= 'z' { last - 'a' + 'A' } else { last }
-  as_heard(letters[..letters.size - 1], made_out) + [if is_clear { capital } else { Int('·') }]
-}
-
-// Listed words that sound alike, in alphabetical order.
-pub data Shelf { key note_count: Int, words: List<Word> }
-
-// Every listed word that fits from `start` on, with those that cover the most notes first. If a
-// word fits in both spellings, only the dialect's is there, even if they play different notes.
-pub fn shelves_at(listed: [Word], dialect: Dialect, sheet: Sheet, start: Int) -> List<Shelf> {
-  claim every shelf in result {
-    not shelf.words.is_empty() and every word in shelf.words {
-      listed.has(word) and fits(word, sheet.tune, start) and word.notes.size == shelf.note_count
-    }
-  }
-
-  claim every word in listed {
-    if fits(word, sheet.tune, start) {
-      is_shelved(result, word)
-        == not any own in listed { dialect.prefers(own, word) and fits(own, sheet.tune, start) }
-    }
-  }
-
-  // No word is there in both spellings.
-  claim every word in listed {
-    every own in listed {
-      if dialect.prefers(own, word) { not (is_shelved(result, own) and is_shelved(result, word)) }
-    }
-  }
-
-  claim every index in 1..result.size { result[index - 1].note_count > result[index].note_count }
-
-  fitting = listed.filter(word => fits(word, sheet.tune, start))
-  offered = dialect.without_doubles(fitting).sorted_by(word => word.spelling)
-  var shelves = List<Shelf>()
-  for note_count in reverse 1..sheet.tune.size + 1 {
-    invariant every shelf in shelves {
-      every word in shelf.words { offered.has(word) }
-    }
-
-    invariant every word in offered {
-      word.notes.size < note_count or any shelf in shelves { shelf.words.has(word) }
-    }
-
-    words = offered.filter(word => word.notes.size == note_count)
-    if not words.is_empty() { shelves.push(Shelf { note_count, words }) }
-  }
-
-  shelves
-}
-
-spec fn is_shelved(shelves: [Shelf], word: Word) -> Bool {
-  any shelf in shelves { shelf.words.has(word) }
 }

@@ -1,7 +1,7 @@
 // Lists the words that fit at the cursor, for the player to pick from.
 import widgets/dialog
 import ./game
-import ./hints { Shelf, shelves_at }
+import ./shelves { Shelf, shelves_at }
 import ./spelling_choice
 import ./words { Word, spell_out }
 
