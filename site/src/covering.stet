@@ -21,7 +21,7 @@ pub fn fits(word: Word, tune: [Note], start: Int) -> Bool {
 }
 
 // The shortlist has only listed words, and has one with the same notes as any that fits the tune.
-pub spec fn stands_in_for(shortlist: [Word], listed: [Word], tune: [Note]) -> Bool {
+pub spec fn is_shortlist_of(shortlist: [Word], listed: [Word], tune: [Note]) -> Bool {
   (every word in shortlist { listed.has(word) }) and every word in listed {
     every start in 0..tune.size {
       if fits(word, tune, start) {
@@ -145,20 +145,20 @@ pub proof fn shortlist_covers(
   lyric: [Word],
   start: Int,
 ) {
-  require stands_in_for(shortlist, listed, tune), 0 <= start <= tune.size
+  require is_shortlist_of(shortlist, listed, tune), 0 <= start <= tune.size
   require is_covering(lyric, listed, tune[start..])
 
-  spec swapped = stand_ins(shortlist, lyric)
+  spec swapped = sound_alikes(shortlist, lyric)
   claim is_covering(swapped, shortlist, tune[start..]) and swapped.size == lyric.size
 
   if lyric.size > 0 {
     prove heard(lyric) == lyric[0].notes + heard(lyric[1..])
     prove fits(lyric[0], tune, start)
     shortlist_covers(shortlist, listed, tune, lyric[1..], start + lyric[0].notes.size)
-    prove swapped == [swapped[0]] + stand_ins(shortlist, lyric[1..])
+    prove swapped == [swapped[0]] + sound_alikes(shortlist, lyric[1..])
   }
 }
 
-pub spec fn stand_ins(shortlist: [Word], lyric: [Word]) -> [Word] {
+pub spec fn sound_alikes(shortlist: [Word], lyric: [Word]) -> [Word] {
   lyric.map(word => shortlist.first_where(other => other.notes == word.notes) else word)
 }

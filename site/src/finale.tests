@@ -102,7 +102,7 @@ test "a result says that the answer was seen just when that tune's has ever been
 test "the band sings the player's own words, and the singer rests during the solo" {
   tab = open_finished(two_over)
   song = Speaker.play.calls[Speaker.play.calls.size - 1].args.score
-  expect song.vocals[0].sounds.map(it => it.phoneme.name).join(" ").ends_with("ih f g oh w")
+  expect song.vocals[0].timeline.map(it => it.phoneme.name).join(" ").ends_with("ih f g oh w")
 
   wait(2200ms)
   expect tab.texts(css(".bubble, .sung")) == ["LIFEGUARD", "LIFEGUARD"]

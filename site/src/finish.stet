@@ -23,10 +23,10 @@ pub fn SavedFinish.beats(self, other: SavedFinish) -> Bool {
 
 pub fn Finish.describe(self, par: Int) -> Text {
   over_par = @lyric.size - par
-  standing = if over_par == 0 { "right on par" } else { "{over_par} over par" }
+  against_par = if over_par == 0 { "right on par" } else { "{over_par} over par" }
   help = if @hint_count == 0 { "" } else { ", with {@hint_count.with_noun("hint", "hints")}" }
   answer = if @has_seen_answer { ", answer seen" } else { "" }
-  "{@lyric.size.with_noun("word", "words")}, {standing}{help}{answer}."
+  "{@lyric.size.with_noun("word", "words")}, {against_par}{help}{answer}."
 }
 
 pub fn Finish.saved(self) -> SavedFinish {

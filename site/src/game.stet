@@ -171,7 +171,7 @@ pub fn start_over() {
 live plan = @round.plan()
 
 // The fewest words that the lyric can have, if those on the sheet stay.
-pub live best_finish = @plan.lyric.size
+pub live fewest_from_here = @plan.lyric.size
 
 pub fn result(words: [Word]) -> Text { @saved.finish_with(words).describe(@puzzle.par()) }
 

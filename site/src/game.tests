@@ -73,8 +73,8 @@ fn Model.expect_shown(self, tab: BrowserTab) {
 
   expect tab.count(css(".house.open")) == if @open_count() == 0 { 1 } else { 0 }
   if @open_count() == 0 {
-    standing = if count == par { "right on par" } else { "{count - par} over par" }
-    expect result_in(tab).starts_with("{count} words, {standing}")
+    against_par = if count == par { "right on par" } else { "{count - par} over par" }
+    expect result_in(tab).starts_with("{count} words, {against_par}")
   } else if count > 0 {
     expect tab.texts(css(".remark"))[0]
       == if reach == par {
@@ -98,7 +98,7 @@ fn Model.follow_hint(edit self, tab: BrowserTab) {
   @place(word)
 }
 
-test "the page agrees with a plain model, and its hints reach the best finish that it promised" {
+test "the page agrees with a plain model, and its hints reach the count of words that it promised" {
   set_time_limit(240s)
   (seed, length) =
     each((3, "jingle"), (4, "jingle"), (5, "single"), (20270108, "single"), (6, "epic"))

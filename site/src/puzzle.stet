@@ -1,7 +1,7 @@
 // Writes a melody from a seed. The band strings listed words together and keeps only their notes,
 // so there's always a way to cover it.
 import random { Rng }
-import ./covering { fewest_words, is_covering, shortlist_covers, stand_ins }
+import ./covering { fewest_words, is_covering, shortlist_covers }
 import ./songbook { Songbook }
 import ./words { Note, Word }
 

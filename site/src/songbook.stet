@@ -1,5 +1,5 @@
 // The built-in list of words.
-import ./covering { fits, stands_in_for }
+import ./covering { fits, is_shortlist_of }
 import ./endings { with_ending, with_ing, with_s }
 import ./words { Note, Word }
 
@@ -44,7 +44,7 @@ pub fn Songbook.new(take words: List<Word>, favorite_count: Size) -> Songbook {
 // The first word for each run of the tune's notes that has one, in the songbook's order. These few
 // dozen give the same par lyric as all the words do, and fast enough for a page of the gig book.
 pub fn Songbook.shortlist(self, tune: [Note]) -> List<Word> {
-  claim stands_in_for(result, @words, tune)
+  claim is_shortlist_of(result, @words, tune)
 
   var places = List<Int>()
   for start in 0..tune.size {

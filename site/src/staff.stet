@@ -35,10 +35,10 @@ pub view Staff(tones: [Tone], sheet: Sheet, draft: Preview?, sounding: Int?, on.
               <Lyric
                 word={typing.word}
                 position={position}
-                standing={if position < typing.right_count { :penciled } else { :wrong }}
+                look={if position < typing.right_count { :penciled } else { :wrong }}
               />
             } else if sheet.start_of(index) is some(start) and sheet.starts[start] is some(word) {
-              <Lyric word={word} position={index - start} standing={:inked}/>
+              <Lyric word={word} position={index - start} look={:inked}/>
             } else {
               <span class="blank"></span>
             }
@@ -55,13 +55,13 @@ fn describe(sheet: Sheet, index: Int) -> Text {
   "{name}, in {word.shouted()}"
 }
 
-type Standing = inked | penciled | wrong
+type Look = inked | penciled | wrong
 
-view Lyric(word: Word, position: Int, standing: Standing) {
+view Lyric(word: Word, position: Int, look: Look) {
   piece = word.pieces().get(position) else return
 
   <span
-    class="lyric {standing.name}"
+    class="lyric {look.name}"
     class.first={position == 0}
     class.last={position == word.notes.size - 1}
   >

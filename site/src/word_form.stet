@@ -93,10 +93,10 @@ pub view WordForm() {
 fn advice() -> Text {
   if game.sheet.words().is_empty() {
     "Cover every note, in as few words as you can. Start anywhere."
-  } else if game.best_finish == game.puzzle.par() {
+  } else if game.fewest_from_here == game.puzzle.par() {
     "You can still make par."
   } else {
-    "If you keep these where they are, the best you can do is {game.best_finish} words. That still opens the door."
+    "If you keep these where they are, the best you can do is {game.fewest_from_here} words. That still opens the door."
   }
 }
 

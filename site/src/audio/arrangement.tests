@@ -10,7 +10,7 @@ fn song_in(style: Style) -> Score {
 test "the melody comes three times, with the player's words in the verse and the chorus" {
   song = song_in(:disco)
   expect song.cues.filter_map(cue => cue.note) == List.filled_by(24, index => index % 8)
-  sung = song.vocals.map(vocal => vocal.sounds.map(sound => sound.phoneme.name).join(" "))
+  sung = song.vocals.map(vocal => vocal.timeline.map(it => it.phoneme.name).join(" "))
   expect sung == List.filled(3, "d r a g ah n b a j")
 }
 

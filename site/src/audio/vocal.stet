@@ -11,10 +11,10 @@ const most_for_consonants = 0.55
 const fade_seconds = 0.05
 
 pub data Pitch { at: F64, seconds: F64, step: Int }
-pub data Sound { at: F64, seconds: F64, phoneme: Phoneme }
-pub data Vocal { pitches: List<Pitch>, sounds: List<Sound>, loudness: F64 }
+pub data TimedPhoneme { at: F64, seconds: F64, phoneme: Phoneme }
+pub data Vocal { pitches: List<Pitch>, timeline: List<TimedPhoneme>, loudness: F64 }
 
-pub fn Vocal.start(self) -> F64 { @sounds[0].at }
+pub fn Vocal.start(self) -> F64 { @timeline[0].at }
 
 pub fn Vocal.end(self) -> F64 { end_of(@pitches) + fade_seconds }
 
@@ -28,9 +28,9 @@ data Syllable { at: F64, vowel: Phoneme, consonants: List<Phoneme> = [] }
 // There's a pitch for each of the lyric's notes.
 pub fn Vocal.new(lyric: [Word], pitches: [Pitch], loudness: F64) -> Vocal {
   (opening, syllables) = syllables_of(lyric, pitches)
-  var sounds = List<Sound>()
+  var timeline = List<TimedPhoneme>()
   add_consonants(
-    edit sounds,
+    edit timeline,
     opening,
     pitches[0].at - consonant_seconds * F64(opening.size),
     pitches[0].at,
@@ -40,11 +40,11 @@ pub fn Vocal.new(lyric: [Word], pitches: [Pitch], loudness: F64) -> Vocal {
     room = end - syllable.at
     seconds =
       room - min(consonant_seconds * F64(syllable.consonants.size), most_for_consonants * room)
-    sounds.push(Sound { at: syllable.at, seconds, phoneme: syllable.vowel })
-    add_consonants(edit sounds, syllable.consonants, syllable.at + seconds, end)
+    timeline.push(TimedPhoneme { at: syllable.at, seconds, phoneme: syllable.vowel })
+    add_consonants(edit timeline, syllable.consonants, syllable.at + seconds, end)
   }
 
-  Vocal { pitches, sounds, loudness }
+  Vocal { pitches, timeline, loudness }
 }
 
 // Also gives the consonants that come before the first vowel.
@@ -82,9 +82,9 @@ fn vowel_start(pitches: [Pitch], vowel: Int, vowel_count: Int) -> F64 {
   pitch.at + pitch.seconds * F64(vowel * pitches.size % vowel_count) / F64(vowel_count)
 }
 
-fn add_consonants(edit sounds: List<Sound>, consonants: [Phoneme], from: F64, to: F64) {
+fn add_consonants(edit timeline: List<TimedPhoneme>, consonants: [Phoneme], from: F64, to: F64) {
   for index, phoneme in consonants {
     seconds = (to - from) / F64(consonants.size)
-    sounds.push(Sound { at: from + seconds * F64(index), seconds, phoneme })
+    timeline.push(TimedPhoneme { at: from + seconds * F64(index), seconds, phoneme })
   }
 }

@@ -3,7 +3,7 @@ import ../helpers { words_in }
 // When each sound starts, if the notes come one a second.
 fn timing(text: Str, note_count: Int) -> Text {
   pitches = List.filled_by(note_count, note => Pitch { at: F64(note + 1), seconds: 1.0, step: 0 })
-  Vocal(words_in(text), pitches, 1.0).sounds
+  Vocal(words_in(text), pitches, 1.0).timeline
     .map(it => "{it.phoneme.name} {it.at.to_fixed(3)}")
     .join(", ")
 }

@@ -45,21 +45,21 @@ type Singer {
 
 // Each part of the mouth glides toward its place, and those glides are most of what makes a
 // consonant recognizable.
-fn Singer.aim(edit self, sound: Phoneme, progress: F64, hertz: F64) {
-  is_shut = sound.manner == :stop and progress < closure
+fn Singer.aim(edit self, phoneme: Phoneme, progress: F64, hertz: F64) {
+  is_shut = phoneme.manner == :stop and progress < closure
   is_over = progress >= 1.0
   @hertz += 0.07 * (hertz - @hertz)
-  @low += 0.06 * (sound.low - @low)
-  @middle += 0.05 * (sound.middle - @middle)
-  @high += 0.05 * (sound.high - @high)
-  @voice += 0.14 * ((if is_over { 0.0 } else { sound.voice }) - @voice)
-  @hiss += 0.25 * ((if is_over or is_shut { 0.0 } else { sound.hiss }) - @hiss)
+  @low += 0.06 * (phoneme.low - @low)
+  @middle += 0.05 * (phoneme.middle - @middle)
+  @high += 0.05 * (phoneme.high - @high)
+  @voice += 0.14 * ((if is_over { 0.0 } else { phoneme.voice }) - @voice)
+  @hiss += 0.25 * ((if is_over or is_shut { 0.0 } else { phoneme.hiss }) - @hiss)
 
   for index, formant in [@low, @middle, @high, 3400.0, 4300.0] {
     @formants[index].tune(formant, 100.0 + 35.0 * F64(index))
   }
 
-  if sound.hiss > 0.0 { @teeth.tune(sound.hiss_hertz, 1400.0) }
+  if phoneme.hiss > 0.0 { @teeth.tune(phoneme.hiss_hertz, 1400.0) }
 }
 
 fn Singer.next_sample(edit self, noise: F64) -> F64 {
@@ -89,14 +89,14 @@ pub fn sing(vocal: Vocal) -> List<F64> {
   var samples = List<F64>()
   while samples.size < samples_in(vocal.end() - vocal.start()) {
     now = vocal.start() + seconds_at(samples.size)
-    sound = vocal.sounds.last_where(it => it.at <= now) else vocal.sounds[0]
+    timed = vocal.timeline.last_where(it => it.at <= now) else vocal.timeline[0]
     pitch = vocal.pitches.last_where(it => it.at <= now) else vocal.pitches[0]
 
     // The vibrato grows as a note is held.
     vibrato = 0.03 * (now - pitch.at).clamp(0.0, 0.6) * (tau * 5.5 * now).sin()
     singer.aim(
-      sound.phoneme,
-      (now - sound.at) / sound.seconds,
+      timed.phoneme,
+      (now - timed.at) / timed.seconds,
       frequency(pitch.step) * (1.0 + vibrato),
     )
     for _ in 0..block_size {
