@@ -4,6 +4,12 @@ import ./covering { is_covering }
 import ./finish { Finish, SavedFinish }
 import ./words { Note, Word }
 
+// A page is fuller than another if it knows all the same words, and perhaps more, as one from a
+// later release does.
+pub spec fn is_fuller(fuller: [Word], listed: [Word]) -> Bool {
+  every word in listed { fuller.has(word) }
+}
+
 pub spec fn are_unusable(bests: [SavedFinish], listed: [Word], tune: [Note]) -> Bool {
   every saved in bests {
     every finish: Finish { not saved.reads_as(finish, listed, tune) }
@@ -53,14 +59,19 @@ pub fn first_usable(bests: [SavedFinish], listed: [Word], tune: [Note]) -> Ranke
   none
 }
 
-// The rank that a finish reaches from `start`, by climbing past each best that it beats.
-fn climb(bests: [SavedFinish], start: Int, saved: SavedFinish) -> Int {
+// Puts a finish in at `start`, from where it climbs past each best that it beats.
+fn with_climber(bests: [SavedFinish], start: Int, saved: SavedFinish) -> List<SavedFinish> {
   proved require 0 <= start <= bests.size
-  claim 0 <= result <= start and every passed in result..start { saved.beats(bests[passed]) }
+  claim any rank in 0..=start {
+    result == bests[..rank] + [saved] + bests[rank..]
+      and result[rank] == saved
+      and result[..rank] == bests[..rank]
+      and every passed in rank..start { saved.beats(bests[passed]) }
+  }
 
   var rank = start
   while rank > 0 and saved.beats(bests[rank - 1]) { rank -= 1 }
-  rank
+  bests[..rank] + [saved] + bests[rank..]
 }
 
 // Adds a finish that stood in for a best, which climbs from the bottom. It adds no lyric twice,
@@ -104,10 +115,7 @@ pub fn with_stand_in(bests: [SavedFinish], finish: Finish) -> List<SavedFinish> 
     return bests
   }
 
-  rank = climb(bests, bests.size, saved)
-  ranked = bests[..rank] + [saved] + bests[rank..]
-  prove ranked[rank] == finish.saved() and ranked[..rank] == bests[..rank]
-  ranked
+  with_climber(bests, bests.size, saved)
 }
 
 // If the finish is this page's new best, it goes above the old one, and then climbs past those that
@@ -126,12 +134,12 @@ pub fn with_finish(
     is_best_of(finish, result, listed, tune)
   }
 
-  // A page that knows more words keeps its best, unless this beats it.
-  claim every more: List<Word> {
+  // A fuller page keeps its best, unless this beats it.
+  claim every fuller: List<Word> {
     every was: Finish {
-      if (every word in listed { more.has(word) }) and is_best_of(was, bests, more, tune) {
-        is_best_of(was, result, more, tune)
-          or (is_best_of(finish, result, more, tune) and finish.beats(was))
+      if is_fuller(fuller, listed) and is_best_of(was, bests, fuller, tune) {
+        is_best_of(was, result, fuller, tune)
+          or (is_best_of(finish, result, fuller, tune) and finish.beats(was))
       }
     }
   }
@@ -143,8 +151,5 @@ pub fn with_finish(
     start = best.rank
   }
 
-  rank = climb(bests, start, saved)
-  ranked = bests[..rank] + [saved] + bests[rank..]
-  prove ranked[rank].reads_as(finish, listed, tune) and ranked[..rank] == bests[..rank]
-  ranked
+  with_climber(bests, start, saved)
 }

@@ -48,13 +48,10 @@ pub spec fn SavedFinish.reads_as(self, finish: Finish, listed: [Word], tune: [No
 // Anyone can edit what's saved, so this is none unless the lyric is a covering.
 pub fn SavedFinish.checked(self, listed: [Word], tune: [Note]) -> Finish? {
   claim if result is some(finish) { @reads_as(finish, listed, tune) }
-  claim every finish: Finish {
-    if @reads_as(finish, listed, tune) { result == finish }
-  }
 
   // What was saved comes back as it was.
-  claim every original: Finish {
-    if is_covering(original.lyric, listed, tune) and original.saved() == self { result == original }
+  claim every finish: Finish {
+    if @reads_as(finish, listed, tune) { result == finish }
   }
 
   var lyric = List<Word>()
