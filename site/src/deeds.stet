@@ -1,10 +1,9 @@
 // All that playing can do to a tune's saved progress.
 import time { Date }
-import ./bests { with_finish }
-import ./progress { Progress, is_save_of, saved_words }
+import ./bests { is_fuller, with_finish }
+import ./progress { Progress, saved_words }
 import ./puzzle { TuneId }
 import ./round { Round }
-import ./sheet { Sheet }
 import ./tune_names { day_of }
 import ./words { Word }
 
@@ -22,18 +21,14 @@ pub fn record(edit progress: Progress, id: TuneId, round: Round, deed: Deed, las
       and (was.has_seen_answer or not now.has_seen_answer)
   }
 
-  // Nor does it for a page that knows more words, among them those on the saved sheet. There the
-  // best stays just as it was, unless it's beaten.
-  claim every more: List<Word> {
-    every sheet: Sheet {
-      if (every word in round.book.words { more.has(word) })
-          and sheet.tune == round.puzzle.notes
-          and sheet.has_only(more)
-          and is_save_of(old progress.words, sheet)
-          and (old progress).checked_best(more, sheet.tune) returns some(was)
-          and progress.checked_best(more, sheet.tune) returns after {
-        after is some(now) and (now == was or now.beats(was))
-      }
+  // Nor does it for a fuller page that can read the saved sheet. There the best stays just as it
+  // was, unless it's beaten.
+  claim every fuller: List<Word> {
+    if is_fuller(fuller, round.book.words)
+        and (old progress).is_readable_by(fuller, round.puzzle.notes)
+        and (old progress).checked_best(fuller, round.puzzle.notes) returns some(was)
+        and progress.checked_best(fuller, round.puzzle.notes) returns after {
+      after is some(now) and (now == was or now.beats(was))
     }
   }
 
@@ -64,7 +59,8 @@ pub fn record(edit progress: Progress, id: TuneId, round: Round, deed: Deed, las
     == (old progress.was_finished_on_its_day
       or (deed is :finished(today) and round.sheet.is_finished() and day_of(id) == today))
 
-  // An older save's best is just its sheet and its counts, so it's set down before they change.
+  // A finished sheet may be standing in for the best, here or on a fuller page. A stand-in is just
+  // the sheet and the counts, so it's kept before they change.
   progress.keep_stand_in(round.book.words, round.puzzle.notes)
   if deed is :finished(today) and round.lyric() is some(lyric) {
     if day_of(id) == today { progress.was_finished_on_its_day = true }

@@ -1,6 +1,8 @@
 // What's saved of the player's work on one tune.
 import json { Json }
-import ./bests { are_unusable, first_usable, is_best_of, is_no_worse_than, with_stand_in }
+import ./bests {
+  are_unusable, first_usable, is_best_of, is_fuller, is_no_worse_than, with_stand_in,
+}
 import ./covering { is_covering }
 import ./finish { Finish, SavedFinish }
 import ./sheet { Sheet }
@@ -117,8 +119,8 @@ pub fn Progress.set_bests(edit self, bests: [SavedFinish]) {
   @runners_up = bests[1..]
 }
 
-// A finished sheet stands in for a best that's missing, as in an older save, or that's been
-// spoiled.
+// Where no saved best can be shown, a finished sheet is the best's stand-in. That happens in an
+// older save, and if each best has been spoiled or has a word that this page doesn't know.
 pub fn Progress.checked_best(self, listed: [Word], tune: [Note]) -> Finish? {
   require not tune.is_empty()
   claim if result is some(best) { is_covering(best.lyric, listed, tune) }
@@ -127,7 +129,15 @@ pub fn Progress.checked_best(self, listed: [Word], tune: [Note]) -> Finish? {
   @finish_with(try @sheet(listed, tune).lyric())
 }
 
-// Saves a finished sheet that stands in for the best, here or on a page that knows all its words.
+// The saved words are a sheet as a page saves it, and this page knows them all.
+pub spec fn Progress.is_readable_by(self, listed: [Word], tune: [Note]) -> Bool {
+  any sheet: Sheet {
+    sheet.tune == tune and sheet.has_only(listed) and is_save_of(@words, sheet)
+  }
+}
+
+// Saves a stand-in as a best, so that it outlasts a change to the sheet or the counts. It may be
+// standing in on this page, or on a fuller one.
 pub fn Progress.keep_stand_in(edit self, listed: [Word], tune: [Note]) {
   require not tune.is_empty()
   claim identical(self, Progress { ..old self, best: @best, runners_up: @runners_up })
@@ -140,49 +150,27 @@ pub fn Progress.keep_stand_in(edit self, listed: [Word], tune: [Note]) {
     are_unusable(@bests(), listed, tune)
   }
 
-  claim every more: List<Word> {
-    every sheet: Sheet {
-      if (every word in listed { more.has(word) })
-          and sheet.tune == tune
-          and sheet.has_only(more)
-          and is_save_of(@words, sheet)
-          and (old self).checked_best(more, tune) returns some(was) {
-        is_no_worse_than(was, @bests(), more, tune)
-      }
+  claim every fuller: List<Word> {
+    if is_fuller(fuller, listed)
+        and @is_readable_by(fuller, tune)
+        and (old self).checked_best(fuller, tune) returns some(was) {
+      is_no_worse_than(was, @bests(), fuller, tune)
     }
   }
 
   var bests = @bests()
-  if first_usable(bests, listed, tune) is some(best) {
-    prove every more: List<Word> {
-      if every word in listed { more.has(word) } {
-        bests[best.rank].reads_as(best.finish, more, tune) and not are_unusable(bests, more, tune)
-      }
-    }
+  if first_usable(bests, listed, tune) is not none { return }
 
-    return
+  // A fuller page may see a finished sheet where this one sees a gap.
+  if @unknown_lyric(listed, tune) is some(lyric) {
+    bests = with_stand_in(bests, @finish_with(lyric))
   }
 
-  (unknown, shown) = (@unknown_lyric(listed, tune), @sheet(listed, tune).lyric())
-  if unknown is some(lyric) { bests = with_stand_in(bests, @finish_with(lyric)) }
-  prove are_unusable(bests, listed, tune)
-  spec between = bests
-  prove every more: List<Word> {
-    every sheet: Sheet {
-      if sheet.tune == tune
-          and sheet.has_only(more)
-          and is_save_of(@words, sheet)
-          and @checked_best(more, tune) returns some(was) {
-        is_no_worse_than(was, between, more, tune)
-          or (are_unusable(between, more, tune)
-            and is_covering(was.lyric, more, tune)
-            and shown == was.lyric
-            and was == @finish_with(was.lyric))
-      }
-    }
+  // This page may see one itself.
+  if @sheet(listed, tune).lyric() is some(lyric) {
+    bests = with_stand_in(bests, @finish_with(lyric))
   }
 
-  if shown is some(lyric) { bests = with_stand_in(bests, @finish_with(lyric)) }
   if not bests.is_empty() { @set_bests(bests) }
 }
 
