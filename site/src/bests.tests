@@ -40,13 +40,13 @@ fn play(edit saved: Progress, release: Release, move: Move) -> List<Word>? {
   var round = open(release, saved), deed = Deed.wrote
   match move {
     :sing(first, second) => {
-      round.load(Progress {})
+      round.load(Progress())
       for word in "{first.words} {second.words}".words() { _ = round.enter(word) }
       if round.lyric() is not none { deed = :finished(time.date(Clock.now())) }
     }
     :peek => deed = :peeked
     :see_answer => deed = :saw_answer
-    :start_over => round.load(Progress {})
+    :start_over => round.load(Progress())
     :bring_back => round.bring_back(saved)
   }
 
@@ -62,11 +62,13 @@ fn by_usual_rule(best: Finish?, later: Finish) -> Finish {
 
 // This leaves out a finished sheet that's only standing in for a best.
 fn best_on(release: Release, saved: Progress) -> Finish? {
-  open(release, saved).best(Progress { ..saved, words: [] })
+  var erased = copy saved
+  erased.words = []
+  open(release, saved).best(erased)
 }
 
 fn play_against_model(moves: [(Release, Move)]) {
-  var saved = Progress {}, true_best: Finish? = none, hint_count = 0, has_seen_answer = false
+  var saved = Progress(), true_best: Finish? = none, hint_count = 0, has_seen_answer = false
   for (release, move) in moves {
     before = copy saved
     if play(edit saved, release, move) is some(lyric) {

@@ -162,7 +162,7 @@ pub fn erase() {
 }
 
 pub fn start_over() {
-  @round.load(Progress {})
+  @round.load(Progress())
   set_typed("")
   record(:wrote)
   player.stop()

@@ -52,7 +52,7 @@ pub fn other_tunes(saves: Map<TuneId, Progress>) -> List<TuneId> {
     result.has(id)
       == (day_of(id) is none
         and saves.get(id) is some(saved)
-        and (saved.best is not none or saved.words.size > 0))
+        and (saved.has_top_best() or saved.words.size > 0))
   }
 
   claim every later in 1..result.size {
@@ -61,7 +61,7 @@ pub fn other_tunes(saves: Map<TuneId, Progress>) -> List<TuneId> {
 
   var ids = List<TuneId>()
   for id, saved in saves {
-    if day_of(id) is none and (saved.best is not none or saved.words.size > 0) { ids.push(id) }
+    if day_of(id) is none and (saved.has_top_best() or saved.words.size > 0) { ids.push(id) }
   }
 
   ids.sorted_by(id => (-Int(saves[id].change_number), id.length.note_count, id.seed))

@@ -14,18 +14,23 @@ SavedWord is Json
 // `listens` counts how often the player has listened at the door for each word, and `peeks` how
 // often they've opened the songbook. The answer is the lyric that makes par. The tune whose words
 // changed last has the highest `change_number`, which doesn't depend on the clock being right.
-pub data Progress {
-  words: List<SavedWord> = [],
-  listens: Map<Text, u32> = Map(),
-  peeks: u32 = 0,
-  has_seen_answer: Bool = false,
+//
+// `best` and `runners_up` are one ranked list, which `bests()` gives. It's saved in two fields
+// since earlier releases read and write only the top one.
+pub type Progress {
+  pub words: List<SavedWord> = [],
+  pub listens: Map<Text, u32> = Map(),
+  pub peeks: u32 = 0,
+  pub has_seen_answer: Bool = false,
   best: SavedFinish? = none,
   runners_up: List<SavedFinish> = [],
-  was_finished_on_its_day: Bool = false,
-  change_number: u32 = 0,
+  pub was_finished_on_its_day: Bool = false,
+  pub change_number: u32 = 0,
 }
 
-Progress is Json { is_saved = true }
+pub Progress is Json { is_saved = true }
+
+pub fn Progress.new() -> Progress { Progress {} }
 
 // Anyone can edit what's saved, so a count may be anywhere in its range. It stops at the top.
 pub fn Progress.count_peek(edit self) {
@@ -105,14 +110,18 @@ pub fn Progress.finish_with(self, lyric: [Word]) -> Finish {
   Finish { lyric, hint_count: @hint_count(), has_seen_answer: @has_seen_answer }
 }
 
-// The top one has a field to itself, which is all that an older save has.
+// Every finish that has been a best, in order of merit.
 pub fn Progress.bests(self) -> List<SavedFinish> {
   if @best is some(best) { [best] + @runners_up } else { @runners_up }
 }
 
+// This copies nothing, so it's quick for a thousand tunes. No page saves runners-up without a top
+// best, and those in an entry that's been edited that way don't count here.
+pub fn Progress.has_top_best(self) -> Bool { @best is not none }
+
 pub fn Progress.set_bests(edit self, bests: [SavedFinish]) {
   require not bests.is_empty()
-  claim @bests() == bests
+  claim @bests() == bests and @has_top_best()
   claim identical(self, Progress { ..old self, best: @best, runners_up: @runners_up })
 
   @best = bests[0]

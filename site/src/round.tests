@@ -3,7 +3,9 @@ import ./progress { SavedWord }
 
 fn round_with(saved: [SavedWord]) -> Round {
   book = Songbook(words_in("face of a cry he"), 1)
-  Round(Frozen.of(book), TuneId { length: :jingle, seed: 1 }, Progress { words: saved })
+  var progress = Progress()
+  progress.words = saved
+  Round(Frozen.of(book), TuneId { length: :jingle, seed: 1 }, progress)
 }
 
 test "an unlisted word that would beat par can be neither typed nor loaded" {

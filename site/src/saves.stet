@@ -18,7 +18,7 @@ data Entry { text: Text?, progress: Progress, is_unreadable: Bool = false, is_sa
 
 fn Entry.of(text: Str) -> Entry {
   progress = json.try_decode<Progress>(text)
-  Entry { text, progress: progress else Progress {}, is_unreadable: progress is none }
+  Entry { text, progress: progress else Progress(), is_unreadable: progress is none }
 }
 
 // Brings the entries up to date with storage, and decodes just those whose text has changed.
@@ -58,7 +58,7 @@ pub helper saved_tunes(on.outside_change) {
   }
 
   pub fn get(id: TuneId) -> Progress {
-    @entries.get(save_key(id))?.progress else @older.value.get(save_key(id)) else Progress {}
+    @entries.get(save_key(id))?.progress else @older.value.get(save_key(id)) else Progress()
   }
 
   pub fn all() -> Map<TuneId, Progress> {
@@ -74,7 +74,7 @@ pub helper saved_tunes(on.outside_change) {
     var progress = get(id)
     last_change = @entries.map((_, entry) => entry.progress.change_number).max() else 0
     deeds.record(edit progress, id, round, deed, last_change)
-    edit changed = @entries.get_or_insert(save_key(id), Entry { text: none, progress: Progress {} })
+    edit changed = @entries.get_or_insert(save_key(id), Entry { text: none, progress: Progress() })
     changed.progress = progress
     changed.is_saved = false
 
