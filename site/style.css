@@ -5,7 +5,10 @@
 :root {
   --night: #1b1526;
   --ink: #2a2035;
+  --faded-ink: #6b5f4b;
   --paper: #fbf3df;
+  --paper-shade: #f3e7c9;
+  --paper-edge: #cdbf9f;
   --lamp: #ffc94a;
   --radius: 10px;
   --font-heading: Rockwell, "Roboto Slab", "DejaVu Serif", Georgia, serif;
@@ -58,7 +61,9 @@ main:has(.phrase:nth-child(3)) { --room-for-sheet: 40rem }
   color: var(--ink);
 }
 
-.paper button:not(.primary, .plain, .link) { border: 1px solid #cdbf9f; background: #f3e7c9; color: var(--ink) }
+/* An ordinary button on paper, whether that's the lyric sheet or the gig book. */
+.paper button:not(.primary, .plain, .link),
+.gig-book header button { border: 1px solid var(--paper-edge); background: var(--paper-shade); color: var(--ink) }
 .paper button:not(.primary, .plain, .link, :disabled):hover { background: #ecdcb4 }
 .paper button.primary { background: var(--ink); color: var(--paper) }
 
@@ -70,7 +75,7 @@ main:has(.phrase:nth-child(3)) { --room-for-sheet: 40rem }
 
 .tally { display: flex; flex-wrap: wrap; justify-content: center; gap: 0.3rem 1.2rem; margin: 0 0 0 auto }
 .tally div { display: flex; align-items: baseline; gap: 0.4rem }
-.tally dt, .style { color: #6b5f4b }
+.tally dt, .style { color: var(--faded-ink) }
 .tally dd { margin: 0; font: 700 1.4rem/1 var(--font-heading) }
 
 /* Here and in src/, a limit in vw holds large text to the screen. The usual size never reaches it. */

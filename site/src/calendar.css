@@ -1,9 +1,8 @@
 header { display: flex; align-items: center; justify-content: space-between; margin-bottom: 0.4rem }
-header button { border: 1px solid #cdbf9f; background: #f3e7c9; color: var(--ink) }
 h3 { margin: 0; font: 700 min(1.1rem, 7vw) var(--font-heading); text-align: center }
 
 .days { display: grid; grid-template-columns: repeat(7, minmax(0, 1fr)); gap: 3px; text-align: center }
-.days small, .legend { color: #6b5f4b }
+.days small, .legend { color: var(--faded-ink) }
 .days small { font-size: min(var(--small), 4.6vw) }
 
 .day {
@@ -16,7 +15,7 @@ h3 { margin: 0; font: 700 min(1.1rem, 7vw) var(--font-heading); text-align: cent
   padding: 0;
   border: 2px solid transparent;
   border-radius: 8px;
-  background: #f3e7c9;
+  background: var(--paper-shade);
   color: var(--ink);
   font-weight: 600;
   line-height: 1.1;
@@ -25,7 +24,7 @@ h3 { margin: 0; font: 700 min(1.1rem, 7vw) var(--font-heading); text-align: cent
 .day:disabled { background: none }
 .day[data-mark="par"] { border-color: var(--ink); background: var(--lamp) }
 .day[data-mark="finished"] { border-color: var(--ink); background: #bfe8ad }
-.day[data-mark="begun"] { border: 2px dashed #6b5f4b; background: #fffdf7 }
+.day[data-mark="begun"] { border: 2px dashed var(--faded-ink); background: #fffdf7 }
 .day[aria-current] { box-shadow: 0 0 0 2px #b8423a; font-weight: 800; text-decoration: underline }
 .day:not(:disabled):hover { filter: brightness(0.94) }
 

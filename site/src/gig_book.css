@@ -15,7 +15,6 @@
 }
 
 header { display: flex; align-items: center; justify-content: space-between; gap: 1rem }
-header button { border: 1px solid #cdbf9f; background: #f3e7c9; color: var(--ink) }
 h2 { margin: 0; font: 700 1.5rem var(--font-heading) }
 
 .streaks { display: grid; grid-template-columns: repeat(auto-fit, minmax(7rem, 1fr)); gap: 0.6rem; margin: 0.6rem 0 0.8rem }
@@ -24,13 +23,13 @@ h2 { margin: 0; font: 700 1.5rem var(--font-heading) }
 .streaks dd { margin: 0; color: var(--lamp); font: 700 1.4rem/1.2 var(--font-heading) }
 
 h3 { margin: 0 0 0.3rem; font: 700 1.1rem var(--font-heading) }
-.nothing { margin: 0.4rem 0 0; color: #6b5f4b; font-style: italic }
+.nothing { margin: 0.4rem 0 0; color: var(--faded-ink); font-style: italic }
 
 ul { margin: 0; padding: 0; list-style: none }
-li { margin: 0; border-top: 1px solid #cdbf9f }
+li { margin: 0; border-top: 1px solid var(--paper-edge) }
 .tune { display: grid; justify-content: start; gap: 0; width: 100%; padding: 0.4rem 0.5rem; text-align: start }
-.tune:hover { background: #f3e7c9 }
-.tune span { color: #6b5f4b }
+.tune:hover { background: var(--paper-shade) }
+.tune span { color: var(--faded-ink) }
 
 @media (max-width: 520px) {
   .opener { gap: 0.25rem; padding-inline: 0.5rem; font-size: 0.85rem }
