@@ -117,7 +117,11 @@ pub fn Progress.bests(self) -> List<SavedFinish> {
 
 // This copies nothing, so it's quick for a thousand tunes. No page saves runners-up without a top
 // best, and those in an entry that's been edited that way don't count here.
-pub fn Progress.has_top_best(self) -> Bool { @best is not none }
+pub fn Progress.has_top_best(self) -> Bool {
+  claim result == (@bests().size > @runners_up.size)
+
+  @best is not none
+}
 
 pub fn Progress.set_bests(edit self, bests: [SavedFinish]) {
   require not bests.is_empty()
