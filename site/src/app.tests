@@ -1,4 +1,4 @@
-import test_tabs { BrowserTab, css, open_blank_tab, open_tab, wait }
+import test_tabs { css, open_tab, wait }
 import ./audio/quiet { QuietSpeaker }
 import ./page_helpers { letters }
 

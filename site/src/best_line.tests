@@ -1,5 +1,5 @@
 import json
-import test_tabs { BrowserTab, css, open_blank_tab, open_tab }
+import test_tabs { BrowserTab, css, open_tab }
 import ./audio/quiet { QuietSpeaker }
 import ./audio/speaker { Speaker }
 import ./helpers { word, written }

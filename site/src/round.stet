@@ -1,6 +1,6 @@
 // One tune, its par and the player's sheet. The page keeps them in one value, so that the rules
 // that tie them to the songbook hold whatever a handler does.
-import ./covering { first_note, fits, heard, is_covering }
+import ./covering { first_note, fits, is_covering }
 import ./dialect { Dialect }
 import ./entry { Verdict }
 import ./finish { Finish }

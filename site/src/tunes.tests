@@ -1,6 +1,6 @@
 // A test's clock starts on 1 March 2027, at nine in the morning UTC.
 import random
-import test_tabs { BrowserTab, css, open_blank_tab, open_tab, wait }
+import test_tabs { css, open_blank_tab, open_tab, wait }
 import ./audio/quiet { QuietSpeaker }
 import ./audio/speaker { Speaker }
 import ./page_helpers { letters }
